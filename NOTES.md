@@ -1,0 +1,15 @@
+# Notes
+
+## Open questions
+- **Does a missed break spoil the larger ones above it?** SPEC.md says that smaller breaks must be
+  "settled" first, and also that missed shards are left as holes. So a missed break counts as settled
+  here: one of its two pieces is lost, and the other goes on to the larger break without it.
+
+## Rules that must always hold
+1. Every cell of the vase belongs to exactly one piece, from the first moment to the last.
+2. Two pieces join only if they came from the same break.
+3. Smaller breaks are settled before the larger one that produced them.
+4. Matching pieces that meet in time join. Once their moment has passed, they never do.
+5. A piece that I've put back on course is never lost.
+6. The holes in the vase are exactly the shards that I missed.
+7. Every vase can be made whole at a human pace, and none mends itself.
