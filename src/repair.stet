@@ -1,0 +1,98 @@
+// Which piece each cell of the vase belongs to, and which pieces may join. This module knows
+// nothing of time or space, and it's the only one that can move a cell from one piece to another.
+import ./breaks { Piece, mate, parent, piece_count, whole_vase }
+
+pub type Fate =
+  | broken  // Its own break isn't settled yet, so it doesn't exist.
+  | loose   // It's in play.
+  | merged  // It has become part of the piece that it broke from.
+  | lost    // It missed its moment, and stays behind.
+
+// `owners` has an item for each cell, and `fates` has one for each piece.
+pub type Repair { pub readonly owners: List<Piece>, pub readonly fates: List<Fate> }
+  claim @fates.size % 2 == 1
+  claim @fates[whole_vase] is :broken | :loose
+  // A cell has one owner, and that's always a piece that exists.
+  claim every owner in @owners { owner < @fates.size and @fates[owner] is :loose | :lost }
+  // A piece stays broken exactly until both of its halves are dealt with. Those can't be broken
+  // then, so the same goes for every smaller break below it.
+  claim every piece in 1..@fates.size {
+    (@fates[(piece - 1) / 2] is :broken) == (@fates[piece] is :broken | :loose)
+  }
+
+// `shards` says which shard each cell ended up in.
+pub fn Repair.new(shards: [Piece], break_count: Size) -> Repair {
+  require shards.all(shard => break_count <= shard <= 2 * break_count)
+  claim result.owners == shards
+
+  fates: List<Fate> = List.filled_by(piece_count(break_count), piece => {
+    if piece < break_count { Fate.broken } else { Fate.loose }
+  })
+
+  Repair { owners: copy shards, fates }
+}
+
+pub fn Repair.is_loose(self, piece: Piece) -> Bool {
+  piece < @fates.size and @fates[piece] is :loose
+}
+
+// Joins two pieces into the one that they broke from. Returns false if they can't be joined.
+pub fn Repair.join(edit self, a: Piece, b: Piece) -> Bool {
+  claim result == (are_from_one_break(a, b) and (old self).is_loose(a) and (old self).is_loose(b))
+  claim if not result { identical(self, old self) }
+  claim @owners.size == (old @owners).size and @fates.size == (old @fates).size
+  claim if result {
+    every cell, was in old @owners {
+      @owners[cell] == if was == a or was == b { parent(a) } else { was }
+    }
+  }
+
+  // Joining neither makes a hole nor fills one.
+  claim every cell in 0..@owners.size { @is_hole(cell) == (old self).is_hole(cell) }
+
+  if a == whole_vase or not @is_loose(a) or not @is_loose(b) or b != mate(a) { return false }
+  joined = parent(a)
+  @owners = @owners.map(owner => if owner == a or owner == b { joined } else { owner })
+  @fates[a] = :merged
+  @fates[b] = :merged
+  @fates[joined] = :loose
+  true
+}
+
+spec fn are_from_one_break(a: Int, b: Int) -> Bool {
+  min(a, b) % 2 == 1 and max(a, b) == min(a, b) + 1
+}
+
+// Settles a break without one of its pieces. The other goes on as the piece that they broke from.
+pub fn Repair.lose(edit self, missed: Piece) {
+  require missed != whole_vase and @is_loose(missed) and @is_loose(mate(missed))
+  claim @owners.size == (old @owners).size and @fates.size == (old @fates).size
+  claim every cell, was in old @owners {
+    @owners[cell] == if was == mate(missed) { parent(missed) } else { was }
+  }
+
+  // The new holes are the cells of the missed piece, and no others.
+  claim every cell, was in old @owners {
+    @is_hole(cell) == (was == missed or (old self).is_hole(cell))
+  }
+
+  kept = mate(missed)
+  heir = parent(missed)
+  @owners = @owners.map(owner => if owner == kept { heir } else { owner })
+  @fates[missed] = :lost
+  @fates[kept] = :merged
+  @fates[heir] = :loose
+}
+
+pub fn Repair.is_hole(self, cell: Size) -> Bool {
+  require cell < @owners.size
+
+  @fates[@owners[cell]] is :lost
+}
+
+// This rounds down, so only a vase with no holes gets 100.
+pub fn Repair.percent_saved(self) -> Int {
+  require not @owners.is_empty()
+
+  100 * @owners.count(owner => @fates[owner] is not :lost) / @owners.size
+}
