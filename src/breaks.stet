@@ -27,6 +27,11 @@ pub fn mate(piece: Piece) -> Piece {
   if piece % 2 == 1 { piece + 1 } else { piece - 1 }
 }
 
+// Returns whether `piece` is `larger`, or was once a part of it.
+pub fn is_within(piece: Piece, larger: Piece) -> Bool {
+  piece == larger or (piece > larger and is_within(parent(piece), larger))
+}
+
 // Returns how many shards a piece ends up in.
 pub fn shard_count(piece: Piece, break_count: Size) -> Size {
   if piece >= break_count { return 1 }
@@ -37,3 +42,4 @@ pub fn shard_count(piece: Piece, break_count: Size) -> Size {
 expect halves(whole_vase) == (1, 2) and halves(2) == (5, 6)
 expect mate(5) == 6 and mate(6) == 5 and parent(6) == 2
 expect shard_count(whole_vase, 4) == 5 and shard_count(1, 4) == 3 and shard_count(4, 4) == 1
+expect is_within(7, 1) and is_within(7, 7) and not is_within(7, 2) and not is_within(1, 7)

@@ -1,0 +1,67 @@
+// The pixels that a piece covers as it tumbles.
+import math { pi }
+import vectors { vec2 }
+import ./room { Point }
+
+// Where a piece's pivot is, and how far the piece has turned clockwise, in radians.
+pub data Pose { at: Point, angle: F64 = 0.0 }
+
+// One cell of the vase, and where it is.
+pub data Pixel { cell: Size, x: Int, y: Int }
+
+// `pivot` is the piece's middle in the vase's drawing, and `pixels` are measured from there.
+pub type Shape { pub readonly pivot: Point, pixels: List<Pixel> }
+
+// Takes the piece's cells at their places in the vase's drawing.
+pub fn Shape.new(drawn: [Pixel]) -> Shape {
+  require not drawn.is_empty()
+
+  x = nearest(F64(drawn.sum(pixel => pixel.x)) / F64(drawn.size))
+  y = nearest(F64(drawn.sum(pixel => pixel.y)) / F64(drawn.size))
+  Shape {
+    pivot: vec2(F64(x), F64(y)),
+    pixels: drawn.map(pixel => Pixel { ..pixel, x: pixel.x - x, y: pixel.y - y }),
+  }
+}
+
+pub fn Shape.placed(self, pose: Pose) -> List<Pixel> {
+  @pixels.map(pixel => {
+    (x, y) = turn(pixel.x, pixel.y, pose.angle)
+    Pixel { ..pixel, x: x + nearest(pose.at.x), y: y + nearest(pose.at.y) }
+  })
+}
+
+// Returns the pose in which the piece stands on a surface.
+pub fn Shape.standing(self, x: F64, surface_y: Int, angle: F64) -> Pose {
+  depth =
+    @pixels.map(pixel => turn(pixel.x, pixel.y, angle).1).max() else panic("a shape isn't empty")
+  Pose { at: vec2(x, F64(surface_y - 1 - depth)), angle }
+}
+
+pub fn nearest(value: F64) -> Int { value.round().to_int() else panic("positions are finite") }
+
+// Turns by whole quarters, and then by three shears. A shear only slides rows or columns, so two
+// cells never land on one pixel, as they would if a plain rotation were rounded.
+fn turn(from_x: Int, from_y: Int, angle: F64) -> (Int, Int) {
+  quarters = nearest(angle / (pi / 2.0))
+  var x = from_x, y = from_y
+  for _ in 0..quarters.floor_mod(4) { (x, y) = (-y, x) }
+
+  rest = angle - F64(quarters) * pi / 2.0
+  x -= nearest(F64(y) * (rest / 2.0).tan())
+  y += nearest(F64(x) * rest.sin())
+  x -= nearest(F64(y) * (rest / 2.0).tan())
+  (x, y)
+}
+
+expect turn(5, 2, 0.0) == (5, 2) and turn(5, 2, pi / 2.0) == (-2, 5)
+expect turn(10, 0, pi / 6.0) == (9, 5) and turn(10, 0, -pi / 6.0) == (9, -5)
+
+test "turning never puts two cells on one pixel" (degrees: i16) {
+  var seen = Set<(Int, Int)>()
+  for x in -8..=8 {
+    for y in -8..=8 { seen.add(turn(x, y, F64(degrees).to_radians())) }
+  }
+
+  expect seen.size == 17 * 17
+}
