@@ -1,0 +1,41 @@
+fn Cat.wait(edit self, ticks: Size) {
+  for _ in 0..ticks { @tick() }
+}
+
+test "a dart ends by itself, and turning around is a smaller step" {
+  var cat = Cat.new(40.0)
+  cat.dart(:right)
+  cat.wait(30)
+  expect cat.x == 44.5 and not cat.is_darting()
+  cat.dart(:left)
+  cat.wait(30)
+  expect cat.x == 43.0 and cat.facing is :left
+}
+
+test "the walls stop the cat" {
+  (side, stop) = each((Side.left, 5.0), (Side.right, 75.0))
+  var cat = Cat.new(40.0)
+  for _ in 0..100 {
+    cat.dart(side)
+    cat.tick()
+  }
+
+  expect cat.x == stop
+}
+
+test "the paw reaches ahead and not behind" {
+  cat = Cat.new(40.0)
+  expect cat.can_reach(51, room.floor_y - 1) and not cat.can_reach(52, room.floor_y - 1)
+  expect cat.can_reach(39, room.floor_y - 1) and not cat.can_reach(38, room.floor_y - 1)
+}
+
+test "a leap reaches high, and can't be repeated in the air" {
+  var cat = Cat.new(40.0)
+  expect not cat.can_reach(45, 12)
+  cat.leap()
+  cat.wait(leap_ticks / 2)
+  expect cat.can_reach(45, 12)
+  cat.leap()
+  cat.wait(leap_ticks / 2)
+  expect cat.feet_y() == room.floor_y
+}
