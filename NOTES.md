@@ -12,4 +12,4 @@
 4. Matching pieces that meet in time join. Once their moment has passed, they never do.
 5. A piece that I've put back on course is never lost.
 6. The holes in the vase are exactly the shards that I missed.
-7. Every vase can be made whole at a human pace, and none mends itself.
+7. Every vase can be made whole at a human pace, and none becomes whole by itself.

@@ -1,0 +1,148 @@
+// One accident played backward, from shards lying still to a vase on its shelf.
+import random { Rng }
+import vectors { vec2 }
+import ./accident { Accident }
+import ./breaks { Piece, halves, mate, parent, whole_vase }
+import ./cat { Cat }
+import ./course
+import ./level { Level }
+import ./referee { Standing }
+import ./repair { Repair }
+import ./room { Point }
+import ./shape { Pixel, Pose, nearest }
+
+const pat_pixels = 4
+const wall_gap = 3.0
+
+// The share of the way that a sliding piece covers in each tick.
+const slide_rate = 0.25
+
+// Two pieces touch if they're no more than this much further apart than they were at their break.
+const touch_slack = vec2(2.0, 3.0)
+
+// How much faster time runs when there's nothing left to pat.
+const hurry_factor = 3
+
+// How far a piece is from its course. `drift` is in pats, and is negative to the left. `offset` is
+// in pixels, and follows the drift smoothly.
+type Stray { drift: Int, offset: Point }
+
+fn drift_offset(drift: Int) -> Point { vec2(F64(drift * pat_pixels), 0.0) }
+
+pub type Round {
+  pub readonly level: Level,
+  pub readonly accident: Accident,
+  pub readonly repair: Repair,
+  pub cat: Cat,
+  // This has an item for each piece.
+  strays: List<Stray>,
+  // The accident's time in ticks, which counts down.
+  clock: Int,
+}
+
+pub fn Round.new(level: Level, edit rng: Rng) -> Round {
+  accident = Accident.new(level.vase, level.break_count, edit rng)
+
+  // Mates are nudged away from each other, so they won't meet without help.
+  strays = List.filled_by(accident.shapes.size, piece => {
+    drift = if piece == whole_vase {
+      0
+    } else {
+      accident.outward(piece) * rng.between(1, level.max_nudge)
+    }
+
+    Stray { drift, offset: drift_offset(drift) }
+  })
+
+  Round {
+    level,
+    repair: Repair.new(accident.shards, level.break_count),
+    cat: Cat.new(F64(room.width / 2)),
+    strays,
+    clock: nearest(accident.end_time() * F64(level.beat_ticks)),
+    accident,
+  }
+}
+
+// The accident's time in beats.
+pub fn Round.time(self) -> F64 { F64(@clock) / F64(@level.beat_ticks) }
+
+pub fn Round.is_over(self) -> Bool { @time() <= -course.fall_beats }
+
+pub fn Round.drift(self, piece: Piece) -> Int { @strays[piece].drift }
+
+// The pieces whose moment comes soonest are last.
+pub fn Round.loose_pieces(self) -> List<Piece> {
+  List.filled_by(@strays.size, piece => Piece(piece)).filter(piece => @repair.is_loose(piece))
+}
+
+pub fn Round.is_hurrying(self) -> Bool { @loose_pieces().all(piece => @drift(piece) == 0) }
+
+// Where a piece would be if it were on course.
+pub fn Round.true_pose(self, piece: Piece) -> Pose { @accident.courses[piece].pose_at(@time()) }
+
+pub fn Round.pose(self, piece: Piece) -> Pose {
+  on_course = @true_pose(piece)
+  at = on_course.at + @strays[piece].offset
+  Pose { ..on_course, at: vec2(at.x.clamp(wall_gap, F64(room.width) - wall_gap), at.y) }
+}
+
+// Returns the cells that a piece has now, which leaves out its holes.
+pub fn Round.pixels(self, piece: Piece, pose: Pose) -> List<Pixel> {
+  @accident.shapes[piece].placed(pose).filter(pixel => @repair.owners[pixel.cell] == piece)
+}
+
+pub fn Round.tick(edit self) {
+  @cat.tick()
+  for piece in @loose_pieces() {
+    edit stray = @strays[piece]
+    stray.offset = stray.offset.mix(drift_offset(stray.drift), slide_rate)
+  }
+
+  steps = if @is_hurrying() { hurry_factor } else { 1 }
+  for _ in 0..steps {
+    if @is_over() { return }
+    @clock -= 1
+    for broken in reverse 0..@level.break_count { @judge(broken) }
+  }
+}
+
+fn Round.judge(edit self, broken: Piece) {
+  (first, second) = halves(broken)
+  if not (@repair.is_loose(first) and @repair.is_loose(second)) { return }
+
+  standing = Standing {
+    are_touching: @are_touching(first, second),
+    is_due: @clock <= broken * @level.beat_ticks,
+    first_drift: @drift(first),
+    second_drift: @drift(second),
+  }
+
+  match referee.verdict(standing) {
+    :wait => {}
+    :join => @join(first, second)
+    :lose_first => @lose(first)
+    :lose_second => @lose(second)
+  }
+}
+
+fn Round.are_touching(self, a: Piece, b: Piece) -> Bool {
+  gap = (@pose(a).at - @pose(b).at).abs()
+  limit = (@accident.courses[a].start().at - @accident.courses[b].start().at).abs() + touch_slack
+  gap.x <= limit.x and gap.y <= limit.y
+}
+
+fn Round.join(edit self, a: Piece, b: Piece) {
+  if not @repair.join(a, b) { panic("two loose halves of one break can always be joined") }
+  @bring_into_play(parent(a), @pose(a).at.mix(@pose(b).at, 0.5))
+}
+
+fn Round.lose(edit self, missed: Piece) {
+  @repair.lose(missed)
+  @bring_into_play(parent(missed), @pose(mate(missed)).at)
+}
+
+// A new piece appears where it was made, and slides from there to where its own nudge puts it.
+fn Round.bring_into_play(edit self, piece: Piece, at: Point) {
+  @strays[piece].offset = at - @true_pose(piece).at
+}
