@@ -8,8 +8,8 @@ pub table Side | sign: Int {
 }
 
 const pixels_per_tick = 1.5
-const wall_gap = 5.0
-const dart_ticks = 3
+const wall_gap = 2.0
+const dart_ticks = 4
 const swipe_ticks = 4
 const leap_ticks = 26
 const leap_height = 18

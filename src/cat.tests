@@ -6,14 +6,14 @@ test "a dart ends by itself, and turning around is a smaller step" {
   var cat = Cat.new(40.0)
   cat.dart(:right)
   cat.wait(30)
-  expect cat.x == 44.5 and not cat.is_darting()
+  expect cat.x == 46.0 and not cat.is_darting()
   cat.dart(:left)
   cat.wait(30)
-  expect cat.x == 43.0 and cat.facing is :left
+  expect cat.x == 44.5 and cat.facing is :left
 }
 
 test "the walls stop the cat" {
-  (side, stop) = each((Side.left, 5.0), (Side.right, 75.0))
+  (side, stop) = each((Side.left, 2.0), (Side.right, 78.0))
   var cat = Cat.new(40.0)
   for _ in 0..100 {
     cat.dart(side)

@@ -3,7 +3,7 @@ import random { Rng }
 import vectors { vec2 }
 import ./accident { Accident }
 import ./breaks { Piece, halves, mate, parent, whole_vase }
-import ./cat { Cat }
+import ./cat { Cat, Side }
 import ./course
 import ./level { Level }
 import ./referee { Standing }
@@ -12,7 +12,10 @@ import ./room { Point }
 import ./shape { Pixel, Pose, nearest }
 
 const pat_pixels = 4
-const wall_gap = 3.0
+const pat_hop = 3.0
+
+// Pieces stop further from a wall than the cat does, so that it can always get behind them.
+const wall_gap = 5.0
 
 // The share of the way that a sliding piece covers in each tick.
 const slide_rate = 0.25
@@ -33,7 +36,7 @@ pub type Round {
   pub readonly level: Level,
   pub readonly accident: Accident,
   pub readonly repair: Repair,
-  pub cat: Cat,
+  pub readonly cat: Cat,
   // This has an item for each piece.
   strays: List<Stray>,
   // The accident's time in ticks, which counts down.
@@ -91,6 +94,44 @@ pub fn Round.pose(self, piece: Piece) -> Pose {
 pub fn Round.pixels(self, piece: Piece, pose: Pose) -> List<Pixel> {
   @accident.shapes[piece].placed(pose).filter(pixel => @repair.owners[pixel.cell] == piece)
 }
+
+pub type Move = dart(Side) | leap | pat
+
+pub fn Round.play(edit self, move: Move) {
+  match move {
+    :dart(side) => @cat.dart(side)
+    :leap => @cat.leap()
+    :pat => @pat()
+  }
+}
+
+// Swipes, and sends one piece in reach a step in the direction that the cat is facing.
+fn Round.pat(edit self) {
+  @cat.swipe()
+  piece = @target() else return
+  sign = @cat.facing.sign
+
+  // A wall stops the piece, so pats that go nowhere don't have to be undone later.
+  next_x = @true_pose(piece).at.x + drift_offset(@drift(piece) + sign).x
+  if @would_help(piece) or wall_gap <= next_x <= F64(room.width) - wall_gap {
+    @strays[piece].drift += sign
+  }
+
+  @strays[piece].offset.y = -pat_hop
+}
+
+// Returns the piece that a pat would hit. In a crowd, that's the one that the player most likely
+// means: one that it would help, and then the nearest.
+pub fn Round.target(self) -> Piece? {
+  in_reach = @loose_pieces().filter(piece => piece != whole_vase and @is_in_reach(piece))
+  in_reach.min_by(piece => (not @would_help(piece), (@pose(piece).at.x - @cat.paw_x()).abs()))
+}
+
+fn Round.is_in_reach(self, piece: Piece) -> Bool {
+  @pixels(piece, @pose(piece)).any(pixel => @cat.can_reach(pixel.x, pixel.y))
+}
+
+fn Round.would_help(self, piece: Piece) -> Bool { @drift(piece) * @cat.facing.sign < 0 }
 
 pub fn Round.tick(edit self) {
   @cat.tick()

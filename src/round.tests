@@ -1,4 +1,5 @@
 import ./level { LevelIndex, levels }
+import ./player
 
 fn round_of(index: LevelIndex, seed: u32) -> Round {
   var rng = random.new(seed)
@@ -94,4 +95,93 @@ test "matching pieces join as soon as they meet, and others pass through each ot
   round.put_together(3, 4, round.true_pose(1).at.x)
   round.tick()
   expect round.loose_pieces() == [1, 2]
+}
+
+// Stands the cat just behind a piece.
+fn Round.line_up(edit self, piece: Piece, side: Side) {
+  @cat = Cat.new(@pose(piece).at.x - F64(5 * side.sign))
+  @cat.dart(side)
+}
+
+fn Round.drifts(self) -> List<Int> { @strays.map(stray => stray.drift) }
+
+test "a pat moves one piece one step, the way that the cat is facing" {
+  var round = round_of(0, 1), expected = round.drifts()
+  side = each(Side.all)
+  round.line_up(2, side)
+  round.pat()
+  expected[2] += side.sign
+  expect round.drifts() == expected
+}
+
+test "a pat misses a piece that's overhead" {
+  var round = round_of(0, 1)
+  round.line_up(2, :right)
+  round.strays[2].offset.y = -20.0
+  round.pat()
+  expect round.drifts() == round_of(0, 1).drifts()
+}
+
+test "in a crowd, a pat goes to the piece that it helps" {
+  var round = round_of(0, 1)
+  round.put_together(2, 3, round.pose(2).at.x)
+  round.strays[2].drift = -1
+  round.strays[3].drift = 1
+  round.line_up(2, :right)
+  expect round.target() == 2
+  round.line_up(2, :left)
+  expect round.target() == 3
+}
+
+test "a piece can't be patted through a wall" {
+  var round = round_of(0, 1)
+  round.line_up(2, each(Side.all))
+  for _ in 0..100 { round.pat() }
+  expect 0.0 < round.true_pose(2).at.x + drift_offset(round.drift(2)).x < F64(room.width)
+}
+
+test "five keys a second are enough to make any vase whole" (index: LevelIndex, seed: u32) {
+  expect percent_at_pace(index, seed, ticks_per_key: 6) == 100
+}
+
+test "the cat can get behind a piece that's against a wall" {
+  expect percent_at_pace(3, 98, ticks_per_key: 6) == 100
+  expect percent_at_pace(4, 46, ticks_per_key: 6) == 100
+}
+
+fn percent_at_pace(index: LevelIndex, seed: u32, ticks_per_key: Size) -> Int {
+  var round = round_of(index, seed)
+  while not round.is_over() {
+    if player.next_move(round) is some(move) { round.play(move) }
+    for _ in 0..ticks_per_key { round.tick() }
+  }
+
+  round.repair.percent_saved()
+}
+
+test "whatever the cat does, each cell is in one piece, and no break outlasts its moment" (
+  index: LevelIndex,
+  seed: u32,
+) {
+  var round = round_of(index, seed), rng = random.new(seed)
+  while not round.is_over() {
+    // A run of one move takes the cat around the room, where single ones would cancel out.
+    move = [Move.dart(:left), Move.dart(:right), Move.leap][rng.below(3)]
+    for _ in 0..rng.between(1, 30) {
+      round.play(if rng.chance(0.3) { Move.pat } else { move })
+      round.tick()
+      for broken, fate in round.repair.fates {
+        expect fate is not :broken or round.time() > F64(broken)
+      }
+    }
+
+    var cells = List<Size>()
+    for piece, fate in round.repair.fates {
+      if fate is :loose | :lost {
+        cells.append(round.pixels(piece, round.pose(piece)).map(pixel => pixel.cell))
+      }
+    }
+
+    expect cells.sorted() == List.filled_by(round.accident.cells.size, cell => Size(cell))
+  }
 }

@@ -1,0 +1,23 @@
+// A simple player for the tests. It uses only what the screen shows.
+import ./cat { Side }
+import ./round { Move, Round }
+
+// Goes for the most urgent piece that's off course, gets behind it and pats it.
+pub fn next_move(playing: Round) -> Move? {
+  pieces = playing.loose_pieces()
+  piece = try pieces.last_where(loose => playing.drift(loose) != 0)
+  if playing.target() is some(near) and playing.drift(near) * playing.cat.facing.sign < 0 {
+    return :pat
+  }
+
+  push: Side = if playing.drift(piece) < 0 { :right } else { :left }
+  ahead = (playing.pose(piece).at.x - playing.cat.x) * F64(push.sign)
+  back: Side = if push is :right { :left } else { :right }
+
+  // Turning around takes a step, so it goes a little past the piece first.
+  if playing.cat.facing == back {
+    return :dart(if ahead < 2.0 { back } else { push })
+  }
+
+  if ahead < -2.0 { :dart(back) } else if ahead > 10.0 { :dart(push) } else { :leap }
+}
