@@ -1,0 +1,91 @@
+// A picture of the room, which is shown with two pixels to each of the terminal's cells.
+import extra/tui { Frame, Style }
+import ./room
+import ./vase { Rgb }
+
+// Figures are drawn with block characters and the backdrop isn't, so that they can be told apart on
+// a terminal with no colors.
+type Dot { color: Rgb, is_figure: Bool }
+
+type Label { x: Int, y: Int, text: Text, style: Style }
+
+pub type Picture { dots: List<Dot>, labels: List<Label> = [] }
+
+pub fn Picture.new(backdrop: Rgb) -> Picture {
+  Picture { dots: List.filled(room.width * room.height, Dot { color: backdrop, is_figure: false }) }
+}
+
+// Whatever falls outside the picture is left out.
+fn Picture.set(edit self, x: Int, y: Int, dot: Dot) {
+  if 0 <= x < room.width and 0 <= y < room.height { @dots[y * room.width + x] = dot }
+}
+
+pub fn Picture.plot(edit self, x: Int, y: Int, color: Rgb) {
+  @set(x, y, Dot { color, is_figure: true })
+}
+
+// Colors a rectangle of the backdrop. That has one color to a cell, so use even rows.
+pub fn Picture.wash(edit self, left: Int, top: Int, width: Int, height: Int, color: Rgb) {
+  for y in top..top + height {
+    for x in left..left + width { @set(x, y, Dot { color, is_figure: false }) }
+  }
+}
+
+// Adds text that's centered on a pixel, over everything else.
+pub fn Picture.label(edit self, x: Int, y: Int, text: Str, style: Style) {
+  @labels.push(Label { x, y, text, style })
+}
+
+pub fn Picture.to_frame(self, scale: Size) -> Frame {
+  require scale >= 1
+
+  var frame = Frame.new((room.width * scale, room.height * scale / 2))
+  for row in 0..frame.rows {
+    for x in 0..room.width {
+      top = @dots[2 * row / scale * room.width + x]
+      bottom = @dots[(2 * row + 1) / scale * room.width + x]
+      (glyph, style) = cell_for(top, bottom)
+      frame.put(x * scale, row, glyph.repeat(scale), style)
+    }
+  }
+
+  // A label near an edge is moved in, so that all of it can be read.
+  for label in @labels {
+    width = label.text.char_count()
+    column = max(0, min(label.x * scale - width / 2, frame.columns - width))
+    frame.put(column, (label.y * scale / 2).clamp(0, frame.rows - 1), label.text, label.style)
+  }
+
+  frame
+}
+
+fn cell_for(top: Dot, bottom: Dot) -> (Str, Style) {
+  if top.is_figure {
+    (if top == bottom { "█" } else { "▀" }, ink(top.color, on: bottom.color))
+  } else {
+    (if bottom.is_figure { "▄" } else { " " }, ink(bottom.color, on: top.color))
+  }
+}
+
+pub fn ink(color: Rgb, on: Rgb) -> Style {
+  Style { color: terminal_color(color), background: terminal_color(on) }
+}
+
+fn terminal_color(color: Rgb) -> tui.Color {
+  [_, red, green, blue] = color.be_bytes()
+  :rgb(red, green, blue)
+}
+
+test "figures show as blocks at any scale, and the backdrop doesn't" {
+  var picture = Picture.new(0x102030)
+  picture.wash(3, 0, 5, 2, 0x405060)
+  for (x, y) in [(0, 0), (1, 1), (2, 0), (2, 1), (-1, 1), (80, 0)] { picture.plot(x, y, 0xffffff) }
+  expect picture.to_frame(1).text().trim() == "▀▄█"
+  expect picture.to_frame(2).text().trim() == "██  ██\n  ████"
+}
+
+test "a label at an edge is shown whole" {
+  var picture = Picture.new(0)
+  picture.label(each(-3, 79), each(-9, 50), "hello", Style {})
+  expect picture.to_frame(1).text().contains("hello")
+}
