@@ -1,0 +1,80 @@
+// Draws a round.
+import extra/tui { Style }
+import ./art { Stance }
+import ./breaks { Piece, parent, whole_vase }
+import ./cat { Cat }
+import ./picture { Picture, ink }
+import ./room
+import ./round { Round }
+import ./shape { Pixel, nearest }
+import ./vase { Cell, Rgb }
+
+pub const night: Rgb = 0x0d0f1a
+pub const good: Rgb = 0x7ee787
+
+const break_colors: [Rgb; 4] = [0xffd75f, 0xff87d7, 0x5fd7ff, 0xd0d0d0]
+
+// Breaks are lettered in the order that the player comes to them. Returns a letter and its color.
+pub fn badge(broken: Piece, break_count: Size) -> (Char, Rgb) {
+  turn = break_count - 1 - broken
+  (Char(u8('A' + turn)), break_colors[turn % break_colors.size])
+}
+
+pub fn backward(playing: Round) -> Picture {
+  var picture = art.empty_room(:cold, playing.time())
+  for piece in playing.loose_pieces() {
+    if playing.drift(piece) != 0 {
+      draw_outline(edit picture, playing.pixels(piece, playing.true_pose(piece)), 0x46557f)
+    }
+  }
+
+  player = playing.cat
+  art.draw_cat(edit picture, nearest(player.x), player.feet_y(), player.facing, stance(player))
+  for piece in playing.loose_pieces() {
+    pixels = playing.pixels(piece, playing.pose(piece))
+    draw_piece(edit picture, pixels, playing.accident.cells)
+    if piece != whole_vase { tag(edit picture, playing, piece, pixels) }
+  }
+
+  picture
+}
+
+fn stance(player: Cat) -> Stance {
+  if player.is_swiping() { return :swiping }
+  if player.feet_y() < room.floor_y { return :running }
+  if player.is_darting() and nearest(player.x) / 4 % 2 == 0 { :running } else { :standing }
+}
+
+fn draw_piece(edit picture: Picture, pixels: [Pixel], cells: [Cell]) {
+  for pixel in pixels { picture.plot(pixel.x, pixel.y, cells[pixel.cell].color) }
+}
+
+fn draw_outline(edit picture: Picture, pixels: [Pixel], color: Rgb) {
+  inside = Set.of(pixels.map(pixel => (pixel.x, pixel.y)))
+  for (x, y) in inside {
+    neighbors = [(x - 1, y), (x + 1, y), (x, y - 1), (x, y + 1)]
+    if not neighbors.all(neighbor => inside.has(neighbor)) { picture.plot(x, y, color) }
+  }
+}
+
+// Labels a piece with its break's letter, and an arrow for each pat that it needs.
+fn tag(edit picture: Picture, playing: Round, piece: Piece, pixels: [Pixel]) {
+  (letter, color) = badge(parent(piece), playing.level.break_count)
+  drift = playing.drift(piece)
+  style = if drift == 0 {
+    ink(good, on: night)
+  } else {
+    Style { ..ink(color, on: night), reverse: true }
+  }
+
+  top = pixels.map(pixel => pixel.y).min() else panic("a loose piece keeps at least one shard")
+  picture.label(nearest(playing.pose(piece).at.x), top - 2, tag_text(letter, drift), style)
+}
+
+fn tag_text(letter: Char, drift: Int) -> Text {
+  if drift == 0 { return "{letter}✓" }
+  if drift < 0 { "{letter}{">".repeat(-drift)}" } else { "{"<".repeat(drift)}{letter}" }
+}
+
+expect tag_text('A', -2) == "A>>" and tag_text('B', 1) == "<B" and tag_text('C', 0) == "C✓"
+expect badge(2, 3).0 == 'A' and badge(0, 3).0 == 'C'
