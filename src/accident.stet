@@ -66,7 +66,7 @@ pub fn Accident.outward(self, piece: Piece) -> Int {
 }
 
 fn Accident.choose_throw(self, piece: Piece, edit rng: Rng) -> Throw {
-  spin = F64(@outward(piece)) * uniform(edit rng, 2.0, 5.0)
+  spin = @choose_spin(piece, edit rng)
   if piece >= @break_count {
     beats = settling_beats * uniform(edit rng, 0.8, 1.0)
     return Throw { beats, hops: 7, decay: 0.7, to_x: @choose_landing(piece, 10.0, edit rng), spin }
@@ -76,6 +76,14 @@ fn Accident.choose_throw(self, piece: Piece, edit rng: Rng) -> Throw {
   beats = piece - parent(piece)
   hops = max(beats, 2 * beats - 2)
   Throw { beats: F64(beats), hops, decay: 0.8, to_x: @choose_landing(piece, 19.0, edit rng), spin }
+}
+
+// Takes whichever of a few spins leaves the piece lying flattest, so it doesn't stop on a point.
+fn Accident.choose_spin(self, piece: Piece, edit rng: Rng) -> F64 {
+  start = @pose_at_break(piece).angle
+  spins = List.filled_by(8, _ => F64(@outward(piece)) * uniform(edit rng, 2.0, 5.5))
+  spins.max_by(spin => @shapes[piece].standing(0.0, room.floor_y, start + spin).at.y)
+    else panic("there are eight spins")
 }
 
 // Takes the least crowded of a few spots, so that shards seldom hide each other.

@@ -64,7 +64,7 @@ test "left alone, a break is missed just at its moment, unless a miss ricochets 
 }
 
 test "pieces that meet by a lucky ricochet join" {
-  var round = round_of(4, 3)
+  var round = round_of(4, 193)
   while round.time() > 3.0 { round.tick() }
   expect round.repair.fates[3] is :merged and round.repair.fates[4] is :merged
 }
