@@ -32,11 +32,16 @@ type Stray { drift: Int, offset: Point }
 
 fn drift_offset(drift: Int) -> Point { vec2(F64(drift * pat_pixels), 0.0) }
 
+// How a break was settled. `pose` is where the pieces joined, or where the lost one was, and `age`
+// counts the ticks since then.
+pub data Outcome { broken: Piece, lost: Piece?, pose: Pose, age: Size = 0 }
+
 pub type Round {
   pub readonly level: Level,
   pub readonly accident: Accident,
   pub readonly repair: Repair,
   pub readonly cat: Cat,
+  pub readonly outcomes: List<Outcome> = [],
   // This has an item for each piece.
   strays: List<Stray>,
   // The accident's time in ticks, which counts down.
@@ -135,6 +140,7 @@ fn Round.would_help(self, piece: Piece) -> Bool { @drift(piece) * @cat.facing.si
 
 pub fn Round.tick(edit self) {
   @cat.tick()
+  for edit outcome in @outcomes { outcome.age += 1 }
   for piece in @loose_pieces() {
     edit stray = @strays[piece]
     stray.offset = stray.offset.mix(drift_offset(stray.drift), slide_rate)
@@ -175,11 +181,14 @@ fn Round.are_touching(self, a: Piece, b: Piece) -> Bool {
 
 fn Round.join(edit self, a: Piece, b: Piece) {
   if not @repair.join(a, b) { panic("two loose halves of one break can always be joined") }
-  @bring_into_play(parent(a), @pose(a).at.mix(@pose(b).at, 0.5))
+  at = @pose(a).at.mix(@pose(b).at, 0.5)
+  @outcomes.push(Outcome { broken: parent(a), lost: none, pose: Pose { at } })
+  @bring_into_play(parent(a), at)
 }
 
 fn Round.lose(edit self, missed: Piece) {
   @repair.lose(missed)
+  @outcomes.push(Outcome { broken: parent(missed), lost: missed, pose: @pose(missed) })
   @bring_into_play(parent(missed), @pose(mate(missed)).at)
 }
 

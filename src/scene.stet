@@ -1,16 +1,19 @@
 // Draws a round.
+import math { tau }
+import vectors { vec2 }
 import extra/tui { Style }
 import ./art { Stance }
 import ./breaks { Piece, parent, whole_vase }
 import ./cat { Cat }
 import ./picture { Picture, ink }
 import ./room
-import ./round { Round }
+import ./round { Outcome, Round }
 import ./shape { Pixel, nearest }
 import ./vase { Cell, Rgb }
 
 pub const night: Rgb = 0x0d0f1a
 pub const good: Rgb = 0x7ee787
+pub const bad: Rgb = 0xff6b6b
 
 const break_colors: [Rgb; 4] = [0xffd75f, 0xff87d7, 0x5fd7ff, 0xd0d0d0]
 
@@ -22,6 +25,10 @@ pub fn badge(broken: Piece, break_count: Size) -> (Char, Rgb) {
 
 pub fn backward(playing: Round) -> Picture {
   var picture = art.empty_room(:cold, playing.time())
+  for outcome in playing.outcomes {
+    if outcome.lost is some(piece) { draw_lost(edit picture, playing, piece, outcome) }
+  }
+
   for piece in playing.loose_pieces() {
     if playing.drift(piece) != 0 {
       draw_outline(edit picture, playing.pixels(piece, playing.true_pose(piece)), 0x46557f)
@@ -36,7 +43,30 @@ pub fn backward(playing: Round) -> Picture {
     if piece != whole_vase { tag(edit picture, playing, piece, pixels) }
   }
 
+  for outcome in playing.outcomes {
+    color: Rgb = if outcome.lost is none { 0xfff2a8 } else { bad }
+    draw_burst(edit picture, outcome.pose.at, F64(outcome.age) / 12.0, color)
+  }
+
   picture
+}
+
+// A lost piece drops out of time. It loses its glaze and falls to the floor.
+fn draw_lost(edit picture: Picture, playing: Round, piece: Piece, outcome: Outcome) {
+  pixels = playing.pixels(piece, outcome.pose)
+  bottom = pixels.map(pixel => pixel.y).max() else panic("a piece has at least one shard")
+  drop = min(outcome.age * outcome.age / 8, room.floor_y + 1 - bottom)
+  for pixel in pixels { picture.plot(pixel.x, pixel.y + drop, 0x484452) }
+}
+
+// A ring of sparks, which spreads as `progress` goes from 0 to 1.
+fn draw_burst(edit picture: Picture, center: room.Point, progress: F64, color: Rgb) {
+  if not 0.0 <= progress < 1.0 { return }
+  for spark in 0..12 {
+    angle = tau * F64(spark) / 12.0
+    at = center + vec2(angle.cos(), angle.sin()) * (6.0 + progress * F64(6 + spark % 2 * 4))
+    picture.plot(nearest(at.x), nearest(at.y), color)
+  }
 }
 
 fn stance(player: Cat) -> Stance {
@@ -67,7 +97,7 @@ fn tag(edit picture: Picture, playing: Round, piece: Piece, pixels: [Pixel]) {
     Style { ..ink(color, on: night), reverse: true }
   }
 
-  top = pixels.map(pixel => pixel.y).min() else panic("a loose piece keeps at least one shard")
+  top = pixels.map(pixel => pixel.y).min() else panic("a piece has at least one shard")
   picture.label(nearest(playing.pose(piece).at.x), top - 2, tag_text(letter, drift), style)
 }
 

@@ -1,6 +1,7 @@
 // What the screen shows, and what each key does.
 import extra/term_ui as ui
 import extra/tui { Frame, Key }
+import ./hud
 import ./room
 import ./round { Move, Round }
 import ./scene
@@ -37,8 +38,22 @@ pub fn show(edit playing: Round) {
     }
 
     if ui.every("tick", tick) { playing.tick() }
-    ui.canvas((edit frame) => put_centered(edit frame, scene.backward(playing).to_frame(scale)))
+    ui.canvas((edit frame) => put_centered(edit frame, compose(playing, scale)))
   })
+}
+
+fn compose(playing: Round, scale: Size) -> Frame {
+  var frame = Frame.new((room.width * scale, room_rows * scale + text_rows))
+  hud.put_line(edit frame, 0, playing.level.vase.title, hud.speed(playing))
+  hud.put_timeline(edit frame, 1, playing, playing.time())
+  frame.put_frame(0, 2, scene.backward(playing).to_frame(scale))
+  hud.put_line(
+    edit frame,
+    frame.rows - 1,
+    hud.advice(playing),
+    "←→ dart  ↑ leap  Space pat  q quit",
+  )
+  frame
 }
 
 fn put_centered(edit frame: Frame, inner: Frame) {

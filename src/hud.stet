@@ -1,0 +1,62 @@
+// The rows of text above and below the room.
+import extra/tui { Frame, Style }
+import ./course
+import ./picture { ink }
+import ./round { Round }
+import ./scene { bad, badge, good, night }
+import ./shape { nearest }
+
+const bright = ink(0xf0e6d2, on: night)
+const muted = ink(0x9aa0b8, on: night)
+
+const news_ticks = 45
+
+pub fn put_line(edit frame: Frame, row: Int, left: Str, right: Str) {
+  frame.put(0, row, " ".repeat(frame.columns), bright)
+  frame.put(1, row, left, bright)
+  frame.put(frame.columns - 1 - right.char_count(), row, right, muted)
+}
+
+// The accident from the shelf, at the left, to stillness, with a letter at each break's moment.
+pub fn put_timeline(edit frame: Frame, row: Int, playing: Round, time: F64) {
+  length = frame.columns - 2
+  now = place_on_timeline(playing, time, length)
+  put_line(edit frame, row, "━".repeat(now) + "●", "·".repeat(length - 1 - now))
+  for broken in 0..playing.level.break_count {
+    (letter, color) = badge(broken, playing.level.break_count)
+    (text, style) = match playing.outcomes.first_where(outcome => outcome.broken == broken) {
+      none => (" {letter} ", Style { ..ink(color, on: night), reverse: true })
+      some(outcome) if outcome.lost is none => (" {letter}✓", ink(good, on: night))
+      some(_) => (" {letter}✗", ink(bad, on: night))
+    }
+
+    // The moment is at the badge's right end, so it comes just as the dot gets there.
+    frame.put(place_on_timeline(playing, F64(broken), length) - 1, row, text, style)
+  }
+}
+
+fn place_on_timeline(playing: Round, time: F64, length: Int) -> Int {
+  share = (time + course.fall_beats) / (playing.accident.end_time() + course.fall_beats)
+  nearest(share.clamp(0.0, 1.0) * F64(length - 1))
+}
+
+pub fn speed(playing: Round) -> Str {
+  if playing.is_hurrying() { "<<<< REWIND" } else { "<< REWIND" }
+}
+
+// Says what has just happened, or else what to do next.
+pub fn advice(playing: Round) -> Text {
+  break_count = playing.level.break_count
+  if playing.outcomes.last() is some(latest) and latest.age < news_ticks {
+    letter = badge(latest.broken, break_count).0
+    return if latest.lost is none {
+      "Clink! {letter} is mended."
+    } else {
+      "Too late! {letter} leaves a hole."
+    }
+  }
+
+  next = playing.repair.fates.find_last_where(fate => fate is :broken) else return "Up it goes!"
+  if playing.is_hurrying() { return "All on course." }
+  "The {badge(next, break_count).0} pieces must meet next."
+}

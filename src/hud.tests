@@ -1,0 +1,37 @@
+import random
+import ./level { levels }
+import ./player
+
+fn first_round() -> Round {
+  var rng = random.new(1)
+  Round.new(levels[0], edit rng)
+}
+
+fn timeline(playing: Round) -> Text {
+  var frame = Frame.new((30, 1))
+  put_timeline(edit frame, 0, playing, playing.time())
+  frame.text().trim()
+}
+
+test "a round starts at the right of the timeline, with A the first break to come" {
+  expect timeline(first_round()) == "━━ B ━━ A ━━━━━━━━━━━━━━━━━●"
+  expect advice(first_round()) == "The A pieces must meet next."
+}
+
+test "a miss is reported for a while, and stays on the timeline" {
+  var playing = first_round()
+  while playing.outcomes.is_empty() { playing.tick() }
+  expect advice(playing) == "Too late! A leaves a hole."
+  for _ in 0..news_ticks { playing.tick() }
+  expect advice(playing) == "The B pieces must meet next." and timeline(playing).contains("A✗")
+}
+
+test "a mended break is reported" {
+  var playing = first_round()
+  while playing.outcomes.is_empty() {
+    if player.next_move(playing) is some(move) { playing.play(move) }
+    playing.tick()
+  }
+
+  expect advice(playing) == "Clink! A is mended." and timeline(playing).contains("A✓")
+}
