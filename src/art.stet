@@ -12,11 +12,16 @@ pub table Light | wall: Rgb | stripe: Rgb | trim: Rgb | floor: Rgb | seam: Rgb |
   cold          | 0x181d30  | 0x1b2136    | 0x2b3350  | 0x2c2a3c   | 0x242233  | 0x5c5568
 }
 
-// The wall clock's hand shows `time`, in beats.
-pub fn empty_room(light: Light, time: F64) -> Picture {
+pub fn bare_room(light: Light) -> Picture {
   var picture = Picture.new(light.wall)
   for x in 0..room.width by 8 { picture.wash(x, 0, 4, room.height, light.stripe) }
   draw_floor(edit picture, light)
+  picture
+}
+
+// The wall clock's hand shows `time`, in beats.
+pub fn furnished_room(light: Light, time: F64) -> Picture {
+  var picture = bare_room(light)
   draw_window(edit picture, light)
   draw_clock(edit picture, light, time)
 

@@ -40,10 +40,6 @@ fn place_on_timeline(playing: Round, time: F64, length: Int) -> Int {
   nearest(share.clamp(0.0, 1.0) * F64(length - 1))
 }
 
-pub fn speed(playing: Round) -> Str {
-  if playing.is_hurrying() { "<<<< REWIND" } else { "<< REWIND" }
-}
-
 // Says what has just happened, or else what to do next.
 pub fn advice(playing: Round) -> Text {
   break_count = playing.level.break_count

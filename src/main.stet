@@ -3,12 +3,10 @@
 // Runs the game on the terminal until the player quits.
 import cli
 import io
-import random
 import screen_io { ScreenIo }
 import terminal
 import extra/term_ui as ui
-import ./level { levels }
-import ./round { Round }
+import ./game { Game }
 import ./view
 
 // Unbreak the Vase: bat the shards together while time runs backward.
@@ -22,7 +20,7 @@ Options is cli.Cli
 const time_to_stop = 5s
 
 // Takes over the terminal, runs the view until it ends, and then puts the terminal back.
-fn run_on_screen(edit playing: Round) -> ui.Ending {
+fn run_on_screen(edit playing: Game) -> ui.Ending {
   (ending, received) = terminal.full_screen(time_to_stop, screen => with ScreenIo = screen.io() {
     ui.run(
       edit playing,
@@ -38,8 +36,7 @@ fn run_on_screen(edit playing: Round) -> ui.Ending {
 
 fn main() -> u8 {
   options = cli.read<Options>("unbreak") catch e { return cli.report(e) }
-  var rng = random.new(options.seed else u32(Random.below(1 << 32)))
-  var playing = Round.new(levels[0], edit rng)
+  var playing = Game.new(options.seed else u32(Random.below(1 << 32)))
   ending = run_on_screen(edit playing) catch e {
     return io.report(1, "unbreak: can't use the terminal: {e}")
   }

@@ -31,7 +31,7 @@ pub fn Picture.wash(edit self, left: Int, top: Int, width: Int, height: Int, col
   }
 }
 
-// Adds text that's centered on a pixel, over everything else.
+// Adds a block of text that's centered on a pixel, over everything else.
 pub fn Picture.label(edit self, x: Int, y: Int, text: Str, style: Style) {
   @labels.push(Label { x, y, text, style })
 }
@@ -49,14 +49,17 @@ pub fn Picture.to_frame(self, scale: Size) -> Frame {
     }
   }
 
-  // A label near an edge is moved in, so that all of it can be read.
-  for label in @labels {
-    width = label.text.char_count()
-    column = max(0, min(label.x * scale - width / 2, frame.columns - width))
-    frame.put(column, (label.y * scale / 2).clamp(0, frame.rows - 1), label.text, label.style)
-  }
-
+  for label in @labels { label.put(edit frame, scale) }
   frame
+}
+
+// A label near an edge is moved in, so that all of it can be read.
+fn Label.put(self, edit frame: Frame, scale: Size) {
+  lines = @text.lines()
+  width = lines.map(line => line.char_count()).max() else return
+  column = max(0, min(@x * scale - width / 2, frame.columns - width))
+  top = max(0, min(@y * scale / 2 - lines.size / 2, frame.rows - lines.size))
+  for row, line in lines { frame.put(column, top + row, line.pad_end(width), @style) }
 }
 
 fn cell_for(top: Dot, bottom: Dot) -> (Str, Style) {

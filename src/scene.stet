@@ -4,8 +4,12 @@ import vectors { vec2 }
 import extra/tui { Style }
 import ./art { Stance }
 import ./breaks { Piece, parent, whole_vase }
-import ./cat { Cat }
+import ./cat { Cat, Side }
+import ./course
+import ./film
+import ./level { levels }
 import ./picture { Picture, ink }
+import ./repair { Repair }
 import ./room
 import ./round { Outcome, Round }
 import ./shape { Pixel, nearest }
@@ -15,6 +19,10 @@ pub const night: Rgb = 0x0d0f1a
 pub const good: Rgb = 0x7ee787
 pub const bad: Rgb = 0xff6b6b
 
+const spark_color: Rgb = 0xfff2a8
+const course_color: Rgb = 0x46557f
+const lost_color: Rgb = 0x484452
+const hole_edge: Rgb = 0x5e4c52
 const break_colors: [Rgb; 4] = [0xffd75f, 0xff87d7, 0x5fd7ff, 0xd0d0d0]
 
 // Breaks are lettered in the order that the player comes to them. Returns a letter and its color.
@@ -23,15 +31,66 @@ pub fn badge(broken: Piece, break_count: Size) -> (Char, Rgb) {
   (Char(u8('A' + turn)), break_colors[turn % break_colors.size])
 }
 
+// The accident at one time of the film, with whatever holes the vase has so far.
+pub fn forward(playing: Round, time: F64) -> Picture {
+  var picture = art.furnished_room(:warm, time)
+  event = playing.accident
+  until_push = -course.fall_beats - time
+  if until_push > 0.0 {
+    intact = event.shapes[whole_vase].placed(event.courses[whole_vase].start())
+    draw_outline(edit picture, intact, hole_edge)
+  }
+
+  // The cat creeps up on the vase, pushes it, and looks away once it has landed.
+  x = 8 - nearest(2.0 * max(until_push, -2.0))
+  facing: Side = if time < 1.5 { :right } else { :left }
+  art.draw_cat(
+    edit picture,
+    max(x, 7),
+    room.shelf_y,
+    facing,
+    if until_push.abs() < 0.25 { :swiping } else { :standing },
+  )
+
+  draw_piece(edit picture, film.pixels_at(event, playing.repair, time), event.cells)
+  draw_burst(edit picture, event.courses[whole_vase].end().at, 2.5 * time, spark_color)
+  picture
+}
+
+// All of the vases on one long shelf.
+pub fn collection(finished: [Repair]) -> Picture {
+  var picture = art.bare_room(:warm)
+  for x in 0..room.width { picture.plot(x, room.shelf_y, art.Light.warm.wood) }
+  for index, mending in finished {
+    (left, top) = (index * (vase.width + 1), room.shelf_y - vase.height)
+    cells = levels[index].vase.cells()
+    intact = List.filled_by(cells.size, cell => Pixel {
+      cell,
+      x: left + cells[cell].x,
+      y: top + cells[cell].y,
+    })
+
+    draw_outline(edit picture, intact, hole_edge)
+    draw_piece(edit picture, intact.filter(pixel => not mending.is_hole(pixel.cell)), cells)
+
+    percent = mending.percent_saved()
+    style = ink(if percent == 100 { good } else { bad }, on: night)
+    picture.label(left + vase.width / 2, room.shelf_y + 1, " {percent}% ", style)
+  }
+
+  art.draw_cat(edit picture, 11, room.floor_y, :right, :standing)
+  picture
+}
+
 pub fn backward(playing: Round) -> Picture {
-  var picture = art.empty_room(:cold, playing.time())
+  var picture = art.furnished_room(:cold, playing.time())
   for outcome in playing.outcomes {
     if outcome.lost is some(piece) { draw_lost(edit picture, playing, piece, outcome) }
   }
 
   for piece in playing.loose_pieces() {
     if playing.drift(piece) != 0 {
-      draw_outline(edit picture, playing.pixels(piece, playing.true_pose(piece)), 0x46557f)
+      draw_outline(edit picture, playing.pixels(piece, playing.true_pose(piece)), course_color)
     }
   }
 
@@ -44,7 +103,7 @@ pub fn backward(playing: Round) -> Picture {
   }
 
   for outcome in playing.outcomes {
-    color: Rgb = if outcome.lost is none { 0xfff2a8 } else { bad }
+    color: Rgb = if outcome.lost is none { spark_color } else { bad }
     draw_burst(edit picture, outcome.pose.at, F64(outcome.age) / 12.0, color)
   }
 
@@ -56,7 +115,7 @@ fn draw_lost(edit picture: Picture, playing: Round, piece: Piece, outcome: Outco
   pixels = playing.pixels(piece, outcome.pose)
   bottom = pixels.map(pixel => pixel.y).max() else panic("a piece has at least one shard")
   drop = min(outcome.age * outcome.age / 8, room.floor_y + 1 - bottom)
-  for pixel in pixels { picture.plot(pixel.x, pixel.y + drop, 0x484452) }
+  for pixel in pixels { picture.plot(pixel.x, pixel.y + drop, lost_color) }
 }
 
 // A ring of sparks, which spreads as `progress` goes from 0 to 1.

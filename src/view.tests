@@ -1,12 +1,12 @@
 // A Session runs the view with no terminal.
-import random
-import ./level { levels }
+import ./room
 
-type Screen { session: ui.Session, playing: Round }
+type Screen { session: ui.Session, playing: Game }
 
+// Starts with time running backward in the first round.
 fn Screen.new(size: (Int, Int) = (80, 24)) -> Screen {
-  var rng = random.new(1)
-  var screen = Screen { session: ui.Session.new(size), playing: Round.new(levels[0], edit rng) }
+  var screen = Screen { session: ui.Session.new(size), playing: Game.new(1) }
+  while screen.playing.phase is not :rewinding { screen.playing.go_on() }
   _ = screen.text()
   screen
 }
@@ -32,24 +32,51 @@ test "the arrows, or a and d, move the cat" {
   var screen = Screen.new()
   screen.press(keys)
   screen.wait(5)
-  expect screen.playing.cat.x == x
+  expect screen.playing.round.cat.x == x
 }
 
 test "Up or w leaps, and Space pats" {
   var screen = Screen.new()
   screen.press(each("\x1b[A ", "w "))
   screen.wait(1)
-  expect screen.playing.cat.feet_y() < room.floor_y and screen.playing.cat.is_swiping()
+  expect screen.playing.round.cat.feet_y() < room.floor_y and screen.playing.round.cat.is_swiping()
+}
+
+test "p pauses, and r starts the round again" {
+  var screen = Screen.new()
+  start = screen.playing.round
+  screen.wait(3)
+  screen.press("p")
+  expect screen.text().contains("PAUSED") and screen.playing.round != start
+  screen.press("r")
+  expect screen.text().contains("Move to start") and screen.playing.round == start
+}
+
+test "Enter leads through every screen of a game, and back to the title" {
+  var screen = Screen.new()
+  for number in 1..=5 {
+    expect screen.text().contains("Vase {number} of 5")
+    while screen.playing.phase is not :rewinding { screen.press("\r") }
+    while screen.playing.phase is :rewinding { screen.playing.tick() }
+    expect screen.text().contains("PLAY")
+    screen.press("\r")
+    expect screen.text().contains("{screen.playing.round.repair.percent_saved()}% of the vase")
+    screen.press("\r")
+  }
+
+  expect screen.text().contains("0 of 5 vases")
+  screen.press("\r")
+  expect screen.text().contains("UNBREAK THE VASE")
 }
 
 test "time stands still while the window is too small" {
   var screen = Screen.new(each((79, 24), (80, 23)))
-  start = screen.playing.time()
+  start = screen.playing.round.time()
   screen.wait(3)
-  expect screen.text().contains("at least 80 by 24") and screen.playing.time() == start
+  expect screen.text().contains("at least 80 by 24") and screen.playing.round.time() == start
   screen.session.resize((80, 24))
   screen.wait(3)
-  expect screen.text().contains("A>") and screen.playing.time() < start
+  expect screen.text().contains("A>") and screen.playing.round.time() < start
 }
 
 test "a screen of any size can be drawn" (columns: u8, rows: u8) {
