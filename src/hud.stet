@@ -52,7 +52,7 @@ pub fn advice(playing: Round) -> Text {
     }
   }
 
-  next = playing.repair.fates.find_last_where(fate => fate is :broken) else return "Up it goes!"
+  next = playing.repair.next_break() else return "Up it goes!"
   if playing.is_hurrying() { return "All on course." }
   "The {badge(next, break_count).0} pieces must meet next."
 }

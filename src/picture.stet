@@ -31,7 +31,7 @@ pub fn Picture.wash(edit self, left: Int, top: Int, width: Int, height: Int, col
   }
 }
 
-// Adds a block of text that's centered on a pixel, over everything else.
+// Adds a block of text that's centered on a pixel. It moves up if it would cover an earlier one.
 pub fn Picture.label(edit self, x: Int, y: Int, text: Str, style: Style) {
   @labels.push(Label { x, y, text, style })
 }
@@ -49,17 +49,36 @@ pub fn Picture.to_frame(self, scale: Size) -> Frame {
     }
   }
 
-  for label in @labels { label.put(edit frame, scale) }
+  var taken = List<Area>()
+  for label in @labels {
+    var area = label.area_in(frame, scale)
+    while area.row > 0 and taken.any(other => other.overlaps(area)) { area.row -= 1 }
+    for line_number, line in label.text.lines() {
+      frame.put(area.column, area.row + line_number, line.pad_end(area.width), label.style)
+    }
+
+    taken.push(area)
+  }
+
   frame
 }
 
+type Area { column: Int, row: Int, width: Size, height: Size }
+
+fn Area.overlaps(self, other: Area) -> Bool {
+  -other.width < other.column - @column < @width and -other.height < other.row - @row < @height
+}
+
 // A label near an edge is moved in, so that all of it can be read.
-fn Label.put(self, edit frame: Frame, scale: Size) {
+fn Label.area_in(self, frame: Frame, scale: Size) -> Area {
   lines = @text.lines()
-  width = lines.map(line => line.char_count()).max() else return
-  column = max(0, min(@x * scale - width / 2, frame.columns - width))
-  top = max(0, min(@y * scale / 2 - lines.size / 2, frame.rows - lines.size))
-  for row, line in lines { frame.put(column, top + row, line.pad_end(width), @style) }
+  width = lines.map(line => line.char_count()).max() else 0
+  Area {
+    column: max(0, min(@x * scale - width / 2, frame.columns - width)),
+    row: max(0, min(@y * scale / 2 - lines.size / 2, frame.rows - lines.size)),
+    width,
+    height: lines.size,
+  }
 }
 
 fn cell_for(top: Dot, bottom: Dot) -> (Str, Style) {
@@ -91,4 +110,10 @@ test "a label at an edge is shown whole" {
   var picture = Picture.new(0)
   picture.label(each(-3, 79), each(-9, 50), "hello", Style {})
   expect picture.to_frame(1).text().contains("hello")
+}
+
+test "labels on one spot are stacked" {
+  var picture = Picture.new(0)
+  for text in ["one", "two", "six"] { picture.label(0, 20, text, Style {}) }
+  expect picture.to_frame(1).text().trim() == "six\ntwo\none"
 }

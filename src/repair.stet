@@ -24,6 +24,7 @@ pub type Repair { pub readonly owners: List<Piece>, pub readonly fates: List<Fat
 pub fn Repair.new(shards: [Piece], break_count: Size) -> Repair {
   require shards.all(shard => break_count <= shard <= 2 * break_count)
   claim result.owners == shards
+  claim every cell in 0..shards.size { not result.is_hole(cell) }
 
   fates: List<Fate> = List.filled_by(piece_count(break_count), piece => {
     if piece < break_count { Fate.broken } else { Fate.loose }
@@ -35,6 +36,9 @@ pub fn Repair.new(shards: [Piece], break_count: Size) -> Repair {
 pub fn Repair.is_loose(self, piece: Piece) -> Bool {
   piece < @fates.size and @fates[piece] is :loose
 }
+
+// Returns the unsettled break whose moment comes first, as time runs backward.
+pub fn Repair.next_break(self) -> Piece? { @fates.find_last_where(fate => fate is :broken) }
 
 // Joins two pieces into the one that they broke from. Returns false if they can't be joined.
 pub fn Repair.join(edit self, a: Piece, b: Piece) -> Bool {
@@ -93,6 +97,7 @@ pub fn Repair.is_hole(self, cell: Size) -> Bool {
 // This rounds down, so only a vase with no holes gets 100.
 pub fn Repair.percent_saved(self) -> Int {
   require not @owners.is_empty()
+  claim (result == 100) == every cell in 0..@owners.size { not @is_hole(cell) }
 
   100 * @owners.count(owner => @fates[owner] is not :lost) / @owners.size
 }

@@ -1,4 +1,4 @@
-// Draws a round.
+// Draws what's happening in the room.
 import math { tau }
 import vectors { vec2 }
 import extra/tui { Style }
@@ -42,15 +42,10 @@ pub fn forward(playing: Round, time: F64) -> Picture {
   }
 
   // The cat creeps up on the vase, pushes it, and looks away once it has landed.
-  x = 8 - nearest(2.0 * max(until_push, -2.0))
+  x = (8 - nearest(2.0 * until_push)).clamp(7, 12)
   facing: Side = if time < 1.5 { :right } else { :left }
-  art.draw_cat(
-    edit picture,
-    max(x, 7),
-    room.shelf_y,
-    facing,
-    if until_push.abs() < 0.25 { :swiping } else { :standing },
-  )
+  posture: Stance = if until_push.abs() < 0.25 { :swiping } else { :standing }
+  art.draw_cat(edit picture, x, room.shelf_y, facing, posture)
 
   draw_piece(edit picture, film.pixels_at(event, playing.repair, time), event.cells)
   draw_burst(edit picture, event.courses[whole_vase].end().at, 2.5 * time, spark_color)
@@ -88,20 +83,21 @@ pub fn backward(playing: Round) -> Picture {
     if outcome.lost is some(piece) { draw_lost(edit picture, playing, piece, outcome) }
   }
 
+  // Only the next break's pieces show where they should be, since more would clutter the floor.
   for piece in playing.loose_pieces() {
-    if playing.drift(piece) != 0 {
+    if playing.drift(piece) != 0 and playing.repair.next_break() == parent(piece) {
       draw_outline(edit picture, playing.pixels(piece, playing.true_pose(piece)), course_color)
     }
   }
 
-  player = playing.cat
-  art.draw_cat(edit picture, nearest(player.x), player.feet_y(), player.facing, stance(player))
   for piece in playing.loose_pieces() {
     pixels = playing.pixels(piece, playing.pose(piece))
     draw_piece(edit picture, pixels, playing.accident.cells)
     if piece != whole_vase { tag(edit picture, playing, piece, pixels) }
   }
 
+  player = playing.cat
+  art.draw_cat(edit picture, nearest(player.x), player.feet_y(), player.facing, stance(player))
   for outcome in playing.outcomes {
     color: Rgb = if outcome.lost is none { spark_color } else { bad }
     draw_burst(edit picture, outcome.pose.at, F64(outcome.age) / 12.0, color)

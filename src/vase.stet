@@ -12,7 +12,7 @@ pub const height = 16
 // In a drawing, # is the glaze, o is the pattern and = is the trim.
 pub table Vase | title: Str             | glaze: Rgb | pattern: Rgb | trim: Rgb | drawing: Str {
   jug          | "The kitchen jug"      | 0x6fcf97   | 0xf4fff0     | 0x2f9168  | jug_drawing
-  amphora      | "The souvenir amphora" | 0xd9603b   | 0x5a2418     | 0xf2c98a  | amphora_drawing
+  amphora      | "The souvenir amphora" | 0xd9603b   | 0xf7dcb0     | 0xa83a28  | amphora_drawing
   bottle       | "The wedding present"  | 0xb784e8   | 0xffd9f2     | 0xf5d061  | bottle_drawing
   urn          | "Grandfather's urn"    | 0x35b8c4   | 0xfff3c4     | 0xe8b33c  | urn_drawing
   ming         | "The priceless Ming"   | 0xf2f5ff   | 0x3566e0     | 0x7fa6f5  | ming_drawing
