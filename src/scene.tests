@@ -1,0 +1,37 @@
+import random
+import ./level { LevelIndex }
+import ./player
+
+test "all through a round, every loose piece's tag can be read" {
+  index: LevelIndex = each(0, 4)
+  var rng = random.new(each(0..3))
+  var playing = Round.new(levels[index], edit rng)
+  while not playing.is_over() {
+    screen = backward(playing).to_frame(1).text()
+    tags = playing.loose_pieces().filter(piece => piece != whole_vase).map(piece => {
+      tag_text(badge(parent(piece), playing.level.break_count).0, playing.drift(piece))
+    })
+
+    for text in tags {
+      expect screen.count(text) >= tags.count(other => other == text)
+    }
+
+    // This is slow enough to miss some breaks.
+    if player.next_move(playing) is some(move) { playing.play(move) }
+    for _ in 0..15 { playing.tick() }
+  }
+}
+
+test "the closing film differs from the opening one only if something was missed" {
+  does_play = each(true, false)
+  var rng = random.new(1)
+  var playing = Round.new(levels[1], edit rng)
+  time = each(film.start_time, -0.1, 1.5)
+  opening = forward(playing, time)
+  while not playing.is_over() {
+    if does_play and player.next_move(playing) is some(move) { playing.play(move) }
+    playing.tick()
+  }
+
+  expect (forward(playing, time) == opening) == does_play
+}
