@@ -13,3 +13,14 @@
 5. A piece that I've put back on course is never lost.
 6. The holes in the vase are exactly the shards that I missed.
 7. Every vase can be made whole at a human pace, and none becomes whole by itself.
+
+## Other rules
+- When a break is missed, the piece that's further off course is lost, with all that had joined it.
+  In a tie, it's the one that broke into fewer shards, or either if those are equal too.
+- Matching pieces join wherever they touch, even early, off course or by a lucky ricochet.
+- A pat counts at once, even if the piece is still sliding when its moment comes.
+- A pat hits one piece. If several are in reach, it goes to one that it helps, and then the nearest.
+- Time runs three times as fast while every piece is on course.
+- Time stands still until the cat's first move, and while the window is too small. A move ends a pause.
+- Any score leads on to the next vase. A retry replaces that vase's score, and nothing is saved.
+- The picture grows in whole steps, so it doubles at 160 by 45.
