@@ -1,0 +1,95 @@
+import ./breaks { is_within, whole_vase }
+import ./player
+import ./round { Round }
+import ./sight { Sight, Spot }
+import ./vase { Rgb }
+
+// The steady player mends every break, the slow one some, and the idle one none.
+table Pace | ticks_per_key: Size {
+  steady   | 6
+  slow     | 18
+  idle     | 10_000
+}
+
+// Goes on to the rewind, and plays it until the closing film starts.
+fn Game.rewind_at(edit self, pace: Pace) {
+  while @phase is not :rewinding { @go_on() }
+  var ticks = 0
+  while @phase is :rewinding {
+    ticks += 1
+    if ticks % pace.ticks_per_key == 0 and player.next_move(@round) is some(move) { @play(move) }
+    @tick()
+  }
+}
+
+// This goes by the misses that the player was told of, and doesn't ask the Repair.
+fn was_missed(played: Round, cell: Size) -> Bool {
+  played.outcomes.any(outcome => {
+    outcome.lost is some(piece) and is_within(played.accident.shards[cell], piece)
+  })
+}
+
+// The upright vase on a shelf, without its missed shards. Its drawing starts at `left`.
+fn expected_vase(played: Round, left: Int) -> Map<Spot, Rgb> {
+  var pixels = Map<Spot, Rgb>()
+  for cell, place in played.level.vase.cells() {
+    if was_missed(played, cell) { continue }
+    pixels[Spot { x: left + place.x, y: room.shelf_y - 16 + place.y }] = place.color
+  }
+
+  pixels
+}
+
+fn expected_percent(played: Round) -> Int {
+  100 * expected_vase(played, 0).size / played.level.vase.cells().size
+}
+
+fn expect_on_shelf(playing: Game) {
+  left = 24 - (playing.round.accident.shapes[whole_vase].pivot.x.to_int() else panic("no pivot"))
+  seen = Sight.new(draw(playing, 1)).glazed(playing.round.level.vase)
+  expect seen == expected_vase(playing.round, left)
+}
+
+test "the closing film, the score and the tally show a hole for just the missed shards" {
+  paces: [Pace; 5] = each(
+    [:idle, :steady, :slow, :steady, :slow],
+    [:slow, :idle, :steady, :slow, :idle],
+    [:steady, :slow, :idle, :idle, :steady],
+  )
+
+  var playing = Game.new(each(1, 2)), rounds = List<Round>()
+  for pace in paces {
+    playing.rewind_at(pace)
+    rounds.push(playing.round)
+    expect_on_shelf(playing)
+    playing.go_on()
+    expect_on_shelf(playing)
+    expect draw(playing, 1).text().contains("saved {expected_percent(playing.round)}% of")
+    playing.go_on()
+  }
+
+  tally = draw(playing, 1)
+  seen = Sight.new(tally)
+  for index, played in rounds {
+    expect seen.glazed(played.level.vase) == expected_vase(played, 16 * index)
+  }
+
+  percents = rounds.map(played => expected_percent(played))
+  expect tally.text().words().filter(word => word.ends_with("%")).join(" ")
+    == percents.map(percent => "{percent}%").join(" ")
+  expect tally.text().contains("{percents.count(percent => percent == 100)} of 5 vases whole")
+}
+
+test "a retry replaces the vase's holes, for better or worse" {
+  (first_try, second_try) = each((Pace.idle, Pace.steady), (Pace.steady, Pace.idle))
+  var playing = Game.new(1)
+  playing.rewind_at(first_try)
+  playing.go_on()
+  playing.retry()
+  playing.rewind_at(second_try)
+  played = playing.round
+  expect (expected_percent(played) == 100) == (second_try is :steady)
+  for _ in 1..levels.size { playing.rewind_at(:idle) }
+  while playing.phase is not :tally { playing.go_on() }
+  expect Sight.new(draw(playing, 1)).glazed(:jug) == expected_vase(played, 0)
+}
