@@ -1,4 +1,5 @@
 import ./breaks { is_within, whole_vase }
+import ./level { LevelIndex }
 import ./player
 import ./round { Round }
 import ./sight { Sight, Spot }
@@ -92,4 +93,44 @@ test "a retry replaces the vase's holes, for better or worse" {
   for _ in 1..levels.size { playing.rewind_at(:idle) }
   while playing.phase is not :tally { playing.go_on() }
   expect Sight.new(draw(playing, 1)).glazed(:jug) == expected_vase(played, 0)
+}
+
+// Where the round has its loose pieces. A later piece is in front of an earlier one.
+fn expected_pieces(played: Round) -> Map<Spot, Rgb> {
+  var pixels = Map<Spot, Rgb>()
+  for piece in played.loose_pieces() {
+    for pixel in played.pixels(piece, played.pose(piece)) {
+      pixels[Spot { x: pixel.x, y: pixel.y }] = played.accident.cells[pixel.cell].color
+    }
+  }
+
+  pixels
+}
+
+// Only a tag, a spark, the cat or the edge of the screen may hide a part of a piece.
+fn is_hidden(spot: Spot, seen: Sight, played: Round) -> Bool {
+  if not (0 <= spot.x < room.width and 0 <= spot.y < room.height) { return true }
+  glyph = seen.rows[spot.y / 2].get(spot.x) else ' '
+  if glyph is 'A'..='G' | '<' | '>' | '✓' { return true }
+  if seen.figures.get(spot) is some(0xfff2a8 | 0xff6b6b) { return true }
+  (F64(spot.x) - played.cat.x).abs() <= 10.5 and 1 <= played.cat.feet_y() - spot.y <= 9
+}
+
+test "all through a round, the screen shows each loose piece where it is, and no other" {
+  index: LevelIndex = each(0, 2, 4)
+  pace = each(Pace.steady, Pace.slow)
+  var playing = Game.new(3)
+  for _ in 0..index { playing.rewind_at(:idle) }
+  while playing.phase is not :rewinding { playing.go_on() }
+  while playing.phase is :rewinding {
+    seen = Sight.new(draw(playing, 1))
+    (glazed, expected) = (seen.glazed(playing.round.level.vase), expected_pieces(playing.round))
+    for spot, color in glazed { expect expected.get(spot) == color }
+    for spot, _ in expected {
+      expect glazed.has(spot) or is_hidden(spot, seen, playing.round)
+    }
+
+    if player.next_move(playing.round) is some(move) { playing.play(move) }
+    for _ in 0..pace.ticks_per_key { playing.tick() }
+  }
 }
