@@ -18,6 +18,7 @@
 - When a break is missed, the piece that's further off course is lost, with all that had joined it.
   In a tie, it's the one that broke into fewer shards, or either if those are equal too.
 - Matching pieces join wherever they touch, even early, off course or by a lucky ricochet.
+- No break mends itself. An accident in which one would is replaced before it's shown.
 - A pat counts at once, even if the piece is still sliding when its moment comes.
 - A pat hits one piece. If several are in reach, it goes to one that it helps, and then the nearest.
 - Time runs three times as fast while every piece is on course.

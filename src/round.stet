@@ -26,6 +26,9 @@ const touch_slack = vec2(2.0, 3.0)
 // How much faster time runs when there's nothing left to pat.
 const hurry_factor = 3
 
+// Fewer than one deal in ten is passed over, so only a bug could use these up.
+const max_deals = 100
+
 // How far a piece is from its course. `drift` is in pats, and is negative to the left. `offset` is
 // in pixels, and follows the drift smoothly.
 type Stray { drift: Int, offset: Point }
@@ -48,10 +51,27 @@ pub type Round {
   clock: Int,
 }
 
+// Passes over the rare accident in which two pieces would meet with no help.
 pub fn Round.new(level: Level, edit rng: Rng) -> Round {
+  for _ in 0..max_deals {
+    dealt = Round.deal(level, edit rng)
+    if not dealt.has_free_join() { return dealt }
+  }
+
+  panic("nearly every accident needs the cat")
+}
+
+// Returns whether any two pieces would join if the cat did nothing.
+fn Round.has_free_join(self) -> Bool {
+  var idle = copy self
+  while not idle.is_over() { idle.tick() }
+  idle.outcomes.any(outcome => outcome.lost is none)
+}
+
+fn Round.deal(level: Level, edit rng: Rng) -> Round {
   accident = Accident.new(level.vase, level.break_count, edit rng)
 
-  // Mates are nudged away from each other, so they won't meet without help.
+  // Mates are nudged away from each other, so they seldom meet without help.
   strays = List.filled_by(accident.shapes.size, piece => {
     drift = if piece == whole_vase {
       0

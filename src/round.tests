@@ -35,15 +35,7 @@ test "a neglected piece is the only hole" (index: LevelIndex, seed: u32, choice:
   }
 }
 
-// The piece that's left after a miss may be lying on its new mate, or slide across it.
-fn Round.could_ricochet(self, half: Piece) -> Bool {
-  half < @level.break_count and 0 <= half * @level.beat_ticks - @clock < 10
-}
-
-test "left alone, a break is missed just at its moment, unless a miss ricochets into it" (
-  index: LevelIndex,
-  seed: u32,
-) {
+test "left alone, every break is missed just at its moment" (index: LevelIndex, seed: u32) {
   var round = round_of(index, seed)
   while not round.is_over() {
     before = round.repair.fates
@@ -54,7 +46,7 @@ test "left alone, a break is missed just at its moment, unless a miss ricochets 
       if round.time() <= F64(broken) {
         expect round.time() == F64(broken)
         expect [first, second].count(half => round.repair.fates[half] is :lost) == 1
-      } else if not (round.could_ricochet(first) or round.could_ricochet(second)) {
+      } else {
         expect round.repair.fates[broken] is :broken
       }
     }
@@ -63,8 +55,10 @@ test "left alone, a break is missed just at its moment, unless a miss ricochets 
   expect round.repair.percent_saved() < 100
 }
 
-test "pieces that meet by a lucky ricochet join" {
-  var round = round_of(4, 193)
+test "pieces that meet by a lucky ricochet join, so such an accident isn't played" {
+  var rng = random.new(193)
+  var round = Round.deal(levels[4], edit rng)
+  expect round != round_of(4, 193)
   while round.time() > 3.0 { round.tick() }
   expect round.repair.fates[3] is :merged and round.repair.fates[4] is :merged
 }
