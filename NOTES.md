@@ -4,6 +4,8 @@
 - **Does a missed break spoil the larger ones above it?** SPEC.md says that smaller breaks must be
   "settled" first, and also that missed shards are left as holes. So a missed break counts as settled
   here: one of its two pieces is lost, and the other goes on to the larger break without it.
+- **Is a graze a meeting?** SPEC.md doesn't say how closely pieces must "meet". Any touch on the screen
+  counts here, so a piece that's one pat off course still joins about four times in ten.
 
 ## Rules that must always hold
 1. Every cell of the vase belongs to exactly one piece, from the first moment to the last.
@@ -17,7 +19,8 @@
 ## Other rules
 - When a break is missed, the piece that's further off course is lost, with all that had joined it.
   In a tie, it's the one that broke into fewer shards, or either if those are equal too.
-- Matching pieces join wherever they touch, even early, off course or by a lucky ricochet.
+- Matching pieces join wherever they touch, even early, off course or by a lucky ricochet. They touch
+  when two of their pixels overlap or share a side. A corner isn't enough.
 - No break mends itself. An accident in which one would is replaced before it's shown.
 - A pat counts at once, even if the piece is still sliding when its moment comes.
 - A pat hits one piece. If several are in reach, it goes to one that it helps, and then the nearest.

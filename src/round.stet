@@ -20,9 +20,6 @@ const wall_gap = 5.0
 // The share of the way that a sliding piece covers in each tick.
 const slide_rate = 0.25
 
-// Two pieces touch if they're no more than this much further apart than they were at their break.
-const touch_slack = vec2(2.0, 3.0)
-
 // How much faster time runs when there's nothing left to pat.
 const hurry_factor = 3
 
@@ -193,10 +190,14 @@ fn Round.judge(edit self, broken: Piece) {
   }
 }
 
+// This goes by the pixels that are drawn, so that pieces join just when they're seen to meet.
 fn Round.are_touching(self, a: Piece, b: Piece) -> Bool {
-  gap = (@pose(a).at - @pose(b).at).abs()
-  limit = (@accident.courses[a].start().at - @accident.courses[b].start().at).abs() + touch_slack
-  gap.x <= limit.x and gap.y <= limit.y
+  (pose_a, pose_b) = (@pose(a), @pose(b))
+
+  // Most pairs are far apart, and turning their pixels would be most of a tick's work.
+  reach = @accident.shapes[a].radius + @accident.shapes[b].radius + 1.0
+  if (pose_a.at - pose_b.at).length() > reach { return false }
+  shape.are_in_contact(@pixels(a, pose_a), @pixels(b, pose_b))
 }
 
 fn Round.join(edit self, a: Piece, b: Piece) {

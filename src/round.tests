@@ -1,5 +1,7 @@
+import arrays
 import ./level { LevelIndex, levels }
 import ./player
+import ./repair { Fate }
 
 fn round_of(index: LevelIndex, seed: u32) -> Round {
   var rng = random.new(seed)
@@ -13,7 +15,7 @@ fn Round.play_neglecting(edit self, neglected: [Piece]) {
       if not neglected.has(piece) { @strays[piece].drift = 0 }
     }
 
-    @tick()
+    @tick_watching()
   }
 }
 
@@ -26,13 +28,28 @@ test "if every piece is on course, a whole vase lands on the shelf" (index: Leve
   expect pixels.map(pixel => pixel.y).max() == room.shelf_y - 1
 }
 
-test "a neglected piece is the only hole" (index: LevelIndex, seed: u32, choice: u8) {
+test "a neglected piece is the only hole, unless it meets its mate anyway" (
+  index: LevelIndex,
+  seed: u32,
+  choice: u8,
+) {
   var round = round_of(index, seed)
   neglected: Piece = 1 + Int(choice) % (2 * round.level.break_count)
+
+  // This checks at each tick that it joins only if it's seen to meet.
   round.play_neglecting([neglected])
+  has_joined =
+    round.repair.fates[neglected] is :merged and round.repair.fates[mate(neglected)] is :merged
   for cell, shard in round.accident.shards {
-    expect round.repair.is_hole(cell) == breaks.is_within(shard, neglected)
+    expect round.repair.is_hole(cell) == (breaks.is_within(shard, neglected) and not has_joined)
   }
+}
+
+test "a piece that's a pat off course joins its mate if it grazes it, and is lost if it doesn't" {
+  (neglected, fate) = each((2, Fate.merged), (7, Fate.lost))
+  var round = round_of(4, 0)
+  round.play_neglecting([neglected])
+  expect round.drift(neglected).abs() == 1 and round.repair.fates[neglected] == fate
 }
 
 test "left alone, every break is missed just at its moment" (index: LevelIndex, seed: u32) {
@@ -89,6 +106,70 @@ test "matching pieces join as soon as they meet, and others pass through each ot
   round.put_together(3, 4, round.true_pose(1).at.x)
   round.tick()
   expect round.loose_pieces() == [1, 2]
+}
+
+// Returns whether two pieces' pixels overlap or share a side, leaving out the holes in `mending`.
+fn Round.are_seen_to_meet(self, a: Piece, b: Piece, mending: Repair) -> Bool {
+  [one, other] = arrays.map([a, b], piece => {
+    @accident.shapes[piece].placed(@pose(piece)).filter(pixel => not mending.is_hole(pixel.cell))
+  })
+
+  spots = Set.of(other.map(pixel => (pixel.x, pixel.y)))
+  one.any(pixel => {
+    [(0, 0), (1, 0), (-1, 0), (0, 1), (0, -1)].any(
+      ((x, y)) => spots.has((pixel.x + x, pixel.y + y))
+    )
+  })
+}
+
+// Ticks, and checks that the pieces that joined are the ones that met.
+fn Round.tick_watching(edit self) {
+  before = copy self
+  @tick()
+  for broken in 0..@level.break_count {
+    (a, b) = halves(broken)
+    if @repair.is_loose(a) and @repair.is_loose(b) { expect not @are_seen_to_meet(a, b, @repair) }
+    if before.repair.fates[broken] is not :broken or @repair.fates[broken] is :broken { continue }
+
+    // In a hurry, a tick covers several instants. Rule 5 joins those that are level at the last.
+    moment = broken * @level.beat_ticks
+    var have_met = @clock <= moment and @drift(a) == @drift(b)
+    for clock in max(@clock, moment)..before.clock {
+      if Round { ..self, clock }.are_seen_to_meet(a, b, before.repair) { have_met = true }
+    }
+
+    expect have_met == (@repair.fates[a] is :merged and @repair.fates[b] is :merged)
+  }
+}
+
+type SloppyPace = Size where 6 <= it <= 24
+
+test "matching pieces join exactly when they're seen to meet" (
+  index: LevelIndex,
+  seed: u32,
+  ticks_per_key: SloppyPace,
+) {
+  var round = round_of(index, seed)
+  while not round.is_over() {
+    if player.next_move(round) is some(move) { round.play(move) }
+    for _ in 0..ticks_per_key { round.tick_watching() }
+  }
+}
+
+test "a piece that's held at any spot around its mate joins it only where they meet" {
+  start = round_of(each(0, 4), 1)
+  (a, b) = halves(start.level.break_count - 1)
+  for x in -18..=18 {
+    for y in -30..=4 {
+      var round = copy start
+      round.strays[a] = Stray { drift: 0, offset: vec2(40.0, 36.0) - round.true_pose(a).at }
+      at = vec2(40.0 + F64(x), 36.0 + F64(y))
+      round.strays[b] = Stray { drift: 1, offset: at - round.true_pose(b).at }
+      have_met = round.are_seen_to_meet(a, b, round.repair)
+      round.judge(parent(a))
+      expect round.repair.is_loose(parent(a)) == have_met
+    }
+  }
 }
 
 // Stands the cat just behind a piece.

@@ -10,7 +10,11 @@ pub data Pose { at: Point, angle: F64 = 0.0 }
 pub data Pixel { cell: Size, x: Int, y: Int }
 
 // `pivot` is the piece's middle in the vase's drawing, and `pixels` are measured from there.
-pub type Shape { pub readonly pivot: Point, pixels: List<Pixel> }
+// In any pose, every pixel is drawn within `radius` of the pivot.
+pub type Shape { pub readonly pivot: Point, pub readonly radius: F64, pixels: List<Pixel> }
+
+// Rounding a pose and its three shears to the grid moves a pixel by less than this.
+const rounding_margin = 2.5
 
 // Takes the piece's cells at their places in the vase's drawing.
 pub fn Shape.new(drawn: [Pixel]) -> Shape {
@@ -18,10 +22,10 @@ pub fn Shape.new(drawn: [Pixel]) -> Shape {
 
   x = nearest(F64(drawn.sum(pixel => pixel.x)) / F64(drawn.size))
   y = nearest(F64(drawn.sum(pixel => pixel.y)) / F64(drawn.size))
-  Shape {
-    pivot: vec2(F64(x), F64(y)),
-    pixels: drawn.map(pixel => Pixel { ..pixel, x: pixel.x - x, y: pixel.y - y }),
-  }
+  pixels = drawn.map(pixel => Pixel { ..pixel, x: pixel.x - x, y: pixel.y - y })
+  farthest = pixels.map(pixel => pixel.x * pixel.x + pixel.y * pixel.y).max()
+    else panic("a shape isn't empty")
+  Shape { pivot: vec2(F64(x), F64(y)), radius: F64(farthest).sqrt() + rounding_margin, pixels }
 }
 
 pub fn Shape.placed(self, pose: Pose) -> List<Pixel> {
@@ -36,6 +40,11 @@ pub fn Shape.standing(self, x: F64, surface_y: Int, angle: F64) -> Pose {
   depth =
     @pixels.map(pixel => turn(pixel.x, pixel.y, angle).1).max() else panic("a shape isn't empty")
   Pose { at: vec2(x, F64(surface_y - 1 - depth)), angle }
+}
+
+// Returns whether two patches overlap, or have pixels that share a side.
+pub fn are_in_contact(one: [Pixel], other: [Pixel]) -> Bool {
+  one.any(a => other.any(b => (a.x - b.x).abs() + (a.y - b.y).abs() <= 1))
 }
 
 pub fn nearest(value: F64) -> Int { value.round().to_int() else panic("positions are finite") }
@@ -64,4 +73,16 @@ test "turning never puts two cells on one pixel" (degrees: i16) {
   }
 
   expect seen.size == 17 * 17
+}
+
+test "no pixel is drawn outside the radius" (degrees: i16, x_part: u8, y_part: u8) {
+  pose = Pose { at: vec2(F64(x_part), F64(y_part)) / 256.0, angle: F64(degrees).to_radians() }
+  for x in -15..=15 {
+    for y in 0..=15 {
+      ends = Shape.new([Pixel { cell: 0, x, y }, Pixel { cell: 1, x: -x, y: -y }])
+      for pixel in ends.placed(pose) {
+        expect (vec2(F64(pixel.x), F64(pixel.y)) - pose.at).length() <= ends.radius
+      }
+    }
+  }
 }
