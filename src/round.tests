@@ -10,13 +10,15 @@ fn round_of(index: LevelIndex, seed: u32) -> Round {
 
 // Plays to the end, keeping every piece on course but the neglected ones.
 fn Round.play_neglecting(edit self, neglected: [Piece]) {
-  while not @is_over() {
-    for piece in @loose_pieces() {
-      if not neglected.has(piece) { @strays[piece].drift = 0 }
-    }
+  while not @is_over() { @tick_neglecting(neglected) }
+}
 
-    @tick_watching()
+fn Round.tick_neglecting(edit self, neglected: [Piece]) {
+  for piece in @loose_pieces() {
+    if not neglected.has(piece) { @strays[piece].drift = 0 }
   }
+
+  @tick_watching()
 }
 
 test "if every piece is on course, a whole vase lands on the shelf" (index: LevelIndex, seed: u32) {
@@ -187,6 +189,53 @@ test "a pat moves one piece one step, the way that the cat is facing" {
   round.pat()
   expected[2] += side.sign
   expect round.drifts() == expected
+}
+
+// Gives a piece each pat that it needs, with no tick between them.
+fn Round.pat_onto_course(edit self, piece: Piece) {
+  @line_up(piece, if @drift(piece) < 0 { :right } else { :left })
+
+  // The upper half of a tall piece takes the start of a leap.
+  @play(:leap)
+  for _ in 0..2 {
+    if @target() != piece { @cat.tick() }
+  }
+
+  for _ in 0..@drift(piece).abs() { @play(:pat) }
+}
+
+type LastTicks = Size where 1 <= it <= 4
+
+test "a pat in the last ticks before a moment saves the piece" (
+  index: LevelIndex,
+  seed: u32,
+  choice: u8,
+  ticks_left: LastTicks,
+) {
+  var round = round_of(index, seed)
+  late: Piece = 1 + Int(choice) % (2 * round.level.break_count)
+  while round.clock > parent(late) * round.level.beat_ticks + ticks_left {
+    round.tick_neglecting([late])
+  }
+
+  if round.repair.is_loose(late) { round.pat_onto_course(late) }
+  for _ in 0..ticks_left { round.tick_watching() }
+  expect round.repair.fates[late] is :merged and round.repair.fates[mate(late)] is :merged
+}
+
+test "a pat in the very last tick counts while the piece is still far off, and the next doesn't" {
+  (ticks_left, fate) = each((1, Fate.merged), (0, Fate.lost))
+  (late, drift) = each((5, 3), (7, 1), (14, 3))
+  var round = round_of(4, 0)
+  while round.clock > parent(late) * round.level.beat_ticks + ticks_left {
+    round.tick_neglecting([late])
+  }
+
+  expect round.drift(late).abs() == drift
+  round.pat_onto_course(late)
+  round.tick()
+  expect round.repair.fates[late] == fate
+  expect round.strays[late].offset.x.abs() >= F64(3 * drift) - 0.01
 }
 
 test "a pat misses a piece that's overhead" {
