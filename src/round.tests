@@ -1,4 +1,3 @@
-import arrays
 import ./level { LevelIndex, levels }
 import ./player
 import ./repair { Fate }
@@ -110,12 +109,14 @@ test "matching pieces join as soon as they meet, and others pass through each ot
   expect round.loose_pieces() == [1, 2]
 }
 
-// Returns whether two pieces' pixels overlap or share a side, leaving out the holes in `mending`.
-fn Round.are_seen_to_meet(self, a: Piece, b: Piece, mending: Repair) -> Bool {
-  [one, other] = arrays.map([a, b], piece => {
-    @accident.shapes[piece].placed(@pose(piece)).filter(pixel => not mending.is_hole(pixel.cell))
-  })
+// Returns where a piece's cells are, leaving out the holes in `mending`.
+fn Round.seen_pixels(self, piece: Piece, mending: Repair) -> List<Pixel> {
+  @accident.shapes[piece].placed(@pose(piece)).filter(pixel => not mending.is_hole(pixel.cell))
+}
 
+// Returns whether two pieces' pixels overlap or share a side.
+fn Round.are_seen_to_meet(self, a: Piece, b: Piece, mending: Repair) -> Bool {
+  (one, other) = (@seen_pixels(a, mending), @seen_pixels(b, mending))
   spots = Set.of(other.map(pixel => (pixel.x, pixel.y)))
   one.any(pixel => {
     [(0, 0), (1, 0), (-1, 0), (0, 1), (0, -1)].any(
