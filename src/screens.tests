@@ -1,4 +1,5 @@
-import ./breaks { is_within, whole_vase }
+import ./breaks { is_within, parent, whole_vase }
+import ./cat { Cat }
 import ./level { LevelIndex }
 import ./player
 import ./round { Round }
@@ -116,7 +117,36 @@ fn is_hidden(spot: Spot, seen: Sight, played: Round) -> Bool {
   (F64(spot.x) - played.cat.x).abs() <= 10.5 and 1 <= played.cat.feet_y() - spot.y <= 9
 }
 
-test "all through a round, the screen shows each loose piece where it is, and no other" {
+fn expect_pieces(seen: Sight, played: Round) {
+  (glazed, expected) = (seen.glazed(played.level.vase), expected_pieces(played))
+  for spot, color in glazed { expect expected.get(spot) == color }
+  for spot, _ in expected { expect glazed.has(spot) or is_hidden(spot, seen, played) }
+}
+
+// Each piece has its tag straight above it, and the arrows lead back to its course.
+fn expect_tags(seen: Sight, played: Round) {
+  (tags, pieces) = (seen.tags(), played.loose_pieces().filter(piece => piece != whole_vase))
+  expect tags.size == pieces.size
+  for piece in pieces {
+    letter = "ABCDEFG".char_list()[played.level.break_count - 1 - parent(piece)]
+    at = played.pose(piece).at
+    expect tags.any(tag => {
+      is_above = (F64(tag.at.x) - at.x).abs() <= 0.5 and F64(tag.at.y) < at.y
+      is_above and tag.letter == letter and tag.pats == -played.drift(piece)
+    })
+  }
+}
+
+// A tag or a wall can hide the tail, which leaves the cat's place two pixels in doubt.
+fn expect_cat(seen: Sight, guilty: Cat) {
+  expect (F64(seen.cat_x(guilty.facing)) - guilty.x.round()).abs() <= 2.0
+  for eye in seen.eyes() {
+    expect [3.0, 5.0].has((F64(eye.x) - guilty.x.round()) * F64(guilty.facing.sign))
+    expect guilty.feet_y() - eye.y is 6 | 7
+  }
+}
+
+test "all through a round, the screen shows the loose pieces, tags and cat where they are" {
   index: LevelIndex = each(0, 2, 4)
   pace = each(Pace.steady, Pace.slow)
   var playing = Game.new(3)
@@ -124,12 +154,9 @@ test "all through a round, the screen shows each loose piece where it is, and no
   while playing.phase is not :rewinding { playing.go_on() }
   while playing.phase is :rewinding {
     seen = Sight.new(draw(playing, 1))
-    (glazed, expected) = (seen.glazed(playing.round.level.vase), expected_pieces(playing.round))
-    for spot, color in glazed { expect expected.get(spot) == color }
-    for spot, _ in expected {
-      expect glazed.has(spot) or is_hidden(spot, seen, playing.round)
-    }
-
+    expect_pieces(seen, playing.round)
+    expect_tags(seen, playing.round)
+    expect_cat(seen, playing.round.cat)
     if player.next_move(playing.round) is some(move) { playing.play(move) }
     for _ in 0..pace.ticks_per_key { playing.tick() }
   }

@@ -1,5 +1,7 @@
 // Reads a screen of 80 by 24 back from its characters and colors, as a player sees it.
 import extra/tui { Color, Frame, Style }
+import ./cat { Side }
+import ./room
 import ./vase { Rgb, Vase }
 
 // The room starts below the heading and the timeline.
@@ -50,4 +52,41 @@ pub fn Sight.glazed(self, design: Vase) -> Map<Spot, Rgb> {
   var glazed = @figures
   glazed.retain((_, color) => [design.glaze, design.pattern, design.trim].has(color))
   glazed
+}
+
+// A piece's label, and its middle. `pats` counts its arrows, and is negative if they point left.
+pub data Tag { letter: Char, pats: Int, at: Spot }
+
+pub fn Sight.tags(self) -> List<Tag> {
+  var tags = List<Tag>()
+  for row, glyphs in @rows {
+    for column, letter in glyphs {
+      if letter is not 'A'..='G' { continue }
+      var start = column, end = column + 1
+      while glyphs.get(start - 1) == '<' { start -= 1 }
+      while glyphs.get(end) is some('>' | '✓') { end += 1 }
+      pats = glyphs[start..end].count(glyph => glyph == '>') - (column - start)
+      tags.push(Tag { letter, pats, at: Spot { x: (start + end) / 2, y: 2 * row } })
+    }
+  }
+
+  tags
+}
+
+// Returns the pixels of the cat's coat.
+pub fn Sight.fur(self) -> List<Spot> { @spots_of([0xf5a142, 0xc26f24, 0xfff1dc]) }
+
+pub fn Sight.eyes(self) -> List<Spot> { @spots_of([0x1c3b1e]) }
+
+fn Sight.spots_of(self, colors: [Rgb]) -> List<Spot> {
+  @figures.filter_map((spot, color) => if colors.has(color) { spot } else { none })
+}
+
+// Returns the cat's middle. This goes by its tail, since a swipe makes its other end longer.
+pub fn Sight.cat_x(self, facing: Side) -> Int {
+  tail = @fur().min_by(spot => spot.x * facing.sign) else panic("the cat can't be seen")
+
+  // By a wall, the tail may be out of the picture.
+  if tail.x != 0 and tail.x != room.width - 1 { return tail.x + 6 * facing.sign }
+  tail.x + 4 * facing.sign
 }
