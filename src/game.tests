@@ -1,4 +1,6 @@
+import ./human { Human }
 import ./player
+import ./screens
 
 fn Game.watch(edit self) {
   while @is_moving() { @tick() }
@@ -64,4 +66,40 @@ test "the tally has each vase as it was left, and a new game follows it" {
   expect game.finished.map(vase => vase.percent_saved() == 100) == [true, true, false, true, true]
   game.go_on()
   expect game == Game.new(8)
+}
+
+// Lets a few ticks go by first, since nobody starts two tries at just the same instant.
+fn percent_by_hand(index: LevelIndex, seed: u32, late_ticks: Size = 0) -> Int {
+  var game = Game { seed, phase: :rewinding, level_index: index, round: new_round(seed, index) }
+  for _ in 0..late_ticks { game.tick() }
+  var person = Human.new(game.round.level.vase)
+  while game.phase is :rewinding {
+    if person.next_move(() => screens.draw(game, 1)) is some(move) { game.play(move) }
+    game.tick()
+  }
+
+  game.round.repair.percent_saved()
+}
+
+test "a person who goes by the screen makes each of these vases whole at the first try" {
+  expect percent_by_hand(each(0..5), u32(each(0..8))) == 100
+}
+
+test "a person who goes by the screen can make any vase whole, with one retry at most" (
+  index: LevelIndex,
+  seed: u32,
+) {
+  set_time_limit(120s)
+  expect percent_by_hand(index, seed) == 100 or percent_by_hand(index, seed, late_ticks: 2) == 100
+}
+
+test "a person can mend the accidents that take a leap, or leave no time to cross the room" {
+  (index, seed) = each((2, 5), (3, 14), (4, 3), (2, 2354), (2, 4773), (2, 7717), (4, 5270))
+  expect percent_by_hand(index, u32(seed)) == 100
+}
+
+test "a person can mend the accidents in which a pat easily hits the wrong piece" {
+  // The last is the only one of the first 50,000 accidents that takes this player a retry.
+  (seed, late_ticks) = each((1049, 0), (1084, 0), (1285, 0), (6509, 2))
+  expect percent_by_hand(3, u32(seed), late_ticks) == 100
 }

@@ -1,4 +1,5 @@
-// A simple player for the tests. It uses only what the screen shows.
+// A cheap way for a test to get through a round. It looks inside the Round and reacts at once, so
+// it doesn't show what a person can do. human.tests has a player that does.
 import ./cat { Side }
 import ./round { Move, Round }
 

@@ -79,6 +79,19 @@ test "time stands still while the window is too small" {
   expect screen.text().contains("A>") and screen.playing.round.time() < start
 }
 
+// The player in human.tests counts in ticks, so its pace is only human if this holds.
+test "a second is thirty ticks, however many keys are pressed" {
+  var screen = Screen.new(), expected = copy screen.playing.round
+  keys = each("", "w")
+  for _ in 0..333 {
+    screen.session.advance(3ms)
+    screen.press(keys)
+  }
+
+  for _ in 0..30 { expected.tick() }
+  expect screen.playing.round.time() == expected.time()
+}
+
 test "a screen of any size can be drawn" (columns: u8, rows: u8) {
   _ = Screen.new((Int(columns), Int(rows)))
 }

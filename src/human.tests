@@ -1,0 +1,115 @@
+// A player with a person's limits. It's given nothing but the screen, acts on that a quarter of a
+// second late, and presses at most five keys a second. Don't let it look at a Round.
+import extra/tui { Frame }
+import ./cat { Side }
+import ./round { Move }
+import ./sight { Sight, Spot, Tag }
+import ./vase { Vase }
+
+// A tick is 33 ms.
+const ticks_per_key = 6
+const reaction_ticks = 8
+
+// What practice teaches, in pixels: how far each move goes, and where a pat is sure to land.
+const dart_length = 6
+const turn_length = 1
+const pat_length = 4
+const farthest_pat = 10
+const highest_pat_y = 29
+
+// The cat is high in the air for this many keys after a leap.
+const keys_per_leap = 3
+
+// It knows the vase's colors, and remembers its own keys. The latest of those is too new to show in
+// the oldest of `glimpses`, which are the screens that it has yet to act on.
+pub type Human {
+  design: Vase,
+  ticks: Size = 0,
+  glimpses: Deque<Sight> = Deque(),
+  latest: Move? = none,
+  belief: Belief = Belief {},
+}
+
+pub fn Human.new(design: Vase) -> Human { Human { design } }
+
+// Call this once before each tick. It only asks for the screen when it's going to look.
+pub fn Human.next_move(edit self, screen: fn() -> Frame) -> Move? {
+  now = @ticks
+  @ticks += 1
+  if now % ticks_per_key == 0 { @glimpses.push_back(Sight.new(screen())) }
+  if now < reaction_ticks or (now - reaction_ticks) % ticks_per_key != 0 { return none }
+
+  seen = @glimpses.pop_front() else panic("each key has its glimpse")
+  @belief.take_in(seen, @design)
+  if @latest is some(move) { @belief.allow_for(move) }
+  @latest = @belief.best_move()
+  @latest
+}
+
+// How the player thinks that things stand.
+type Belief {
+  cat_x: Int = 0,
+  facing: Side = :right,
+  keys_in_air: Size = 0,
+  tags: List<Tag> = [],
+  glaze: List<Spot> = [],
+}
+
+fn Belief.take_in(edit self, seen: Sight, design: Vase) {
+  @cat_x = seen.cat_x(@facing)
+  @tags = seen.tags()
+  @glaze = seen.glazed(design).keys()
+}
+
+fn Belief.allow_for(edit self, move: Move) {
+  @keys_in_air = max(0, @keys_in_air - 1)
+  match move {
+    :dart(side) => {
+      @cat_x += side.sign * if side == @facing { dart_length } else { turn_length }
+      @facing = side
+    }
+    :pat => if @tag_to_pat() is some(index) {
+      @tags[index].pats -= @facing.sign
+      @tags[index].at.x += @facing.sign * pat_length
+    }
+    :leap => @keys_in_air = keys_per_leap
+  }
+}
+
+fn Belief.tag_to_pat(self) -> Size? {
+  @tags.find_where(tag => {
+    tag.pats * @facing.sign > 0 and 0 <= (tag.at.x - @cat_x) * @facing.sign <= farthest_pat
+  })
+}
+
+// The cat may be hiding a low piece, so a leap also takes the sight of a high one.
+fn Belief.is_overhead(self, tag: Tag) -> Bool {
+  below = @glaze.filter(spot => (spot.x - tag.at.x).abs() <= 1 and spot.y > tag.at.y)
+  not below.is_empty() and below.all(spot => spot.y < highest_pat_y)
+}
+
+// Goes for the nearest piece of the most urgent break, and pats others on the way.
+fn Belief.best_move(self) -> Move? {
+  if @tag_to_pat() is some(index) {
+    return if @keys_in_air == 0 and @is_overhead(@tags[index]) { :leap } else { :pat }
+  }
+
+  strays = @tags.filter(tag => tag.pats != 0)
+  goal = strays.min_by(tag => (tag.letter, (tag.at.x - @cat_x).abs())) else return @stay_close()
+  (push, back): (Side, Side) = if goal.pats > 0 { (:right, :left) } else { (:left, :right) }
+
+  // Turning around takes a step, so it goes a little past the piece first.
+  ahead = (goal.at.x - @cat_x) * push.sign
+  :dart(if ahead <= turn_length { back } else { push })
+}
+
+// Waits between the next two pieces to join, since what they make will need patting.
+fn Belief.stay_close(self) -> Move? {
+  letter = try @tags.map(tag => tag.letter).min()
+  gap = @tags.filter(tag => tag.letter == letter).sum(tag => tag.at.x) / 2 - @cat_x
+  if gap.abs() <= dart_length {
+    none
+  } else {
+    :dart(if gap > 0 { :right } else { :left })
+  }
+}
