@@ -24,6 +24,7 @@ pub type Game {
   // How each of the earlier vases ended up.
   pub readonly finished: List<Repair> = [],
 }
+  claim @round.is_up_to_date()
 
 pub fn Game.new(seed: u32) -> Game { Game { seed, round: new_round(seed, 0) } }
 

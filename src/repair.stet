@@ -12,6 +12,8 @@ pub type Fate =
 pub type Repair { pub readonly owners: List<Piece>, pub readonly fates: List<Fate> }
   claim @fates.size % 2 == 1
   claim @fates[whole_vase] is :broken | :loose
+  // A shard has no break of its own to settle.
+  claim every piece in @fates.size / 2..@fates.size { @fates[piece] is not :broken }
   // A cell has one owner, and that's always a piece that exists.
   claim every owner in @owners { owner < @fates.size and @fates[owner] is :loose | :lost }
   // A piece stays broken exactly until both of its halves are dealt with. Those can't be broken
@@ -23,7 +25,8 @@ pub type Repair { pub readonly owners: List<Piece>, pub readonly fates: List<Fat
 // `shards` says which shard each cell ended up in.
 pub fn Repair.new(shards: [Piece], break_count: Size) -> Repair {
   require shards.all(shard => break_count <= shard <= 2 * break_count)
-  claim result.owners == shards
+  claim result.owners == shards and result.fates.size == 2 * break_count + 1
+  claim every fate in result.fates { fate is :broken | :loose }
   claim every cell in 0..shards.size { not result.is_hole(cell) }
 
   fates: List<Fate> = List.filled_by(piece_count(break_count), piece => {
@@ -51,6 +54,19 @@ pub fn Repair.join(edit self, a: Piece, b: Piece) -> Bool {
     }
   }
 
+  claim if result {
+    every piece, was in old @fates {
+      @fates[piece]
+        == if piece == a or piece == b {
+          Fate.merged
+        } else if piece == parent(a) {
+          Fate.loose
+        } else {
+          was
+        }
+    }
+  }
+
   // Joining neither makes a hole nor fills one.
   claim every cell in 0..@owners.size { @is_hole(cell) == (old self).is_hole(cell) }
 
@@ -73,6 +89,12 @@ pub fn Repair.lose(edit self, missed: Piece) {
   claim @owners.size == (old @owners).size and @fates.size == (old @fates).size
   claim every cell, was in old @owners {
     @owners[cell] == if was == mate(missed) { parent(missed) } else { was }
+  }
+
+  claim @fates[missed] is :lost and @fates[mate(missed)] is :merged
+  claim @fates[parent(missed)] is :loose
+  claim every piece, was in old @fates {
+    @fates[piece] == was or piece == missed or piece == mate(missed) or piece == parent(missed)
   }
 
   // The new holes are the cells of the missed piece, and no others.

@@ -47,9 +47,34 @@ pub type Round {
   // The accident's time in ticks, which counts down.
   clock: Int,
 }
+  claim @repair.fates.size == 2 * @level.break_count + 1 and @strays.size == @repair.fates.size
+  // This can't be claimed of every Round, since a break is overdue just before it's judged.
+  claim every pub method {
+    if (old self).is_up_to_date() { @is_up_to_date() }
+  }
+  // What's settled stays settled, so a piece that has missed its moment never joins.
+  claim every method { keeps_what_is_settled(old @repair, @repair) }
+
+// What the clock reads at the moment of a break.
+spec fn Round.moment(self, broken: Int) -> Int { broken * @level.beat_ticks }
+
+// No break is still open once its moment has come.
+pub spec fn Round.is_up_to_date(self) -> Bool {
+  every piece, fate in @repair.fates {
+    if fate is :broken { @clock > @moment(piece) }
+  }
+}
+
+spec fn keeps_what_is_settled(before: Repair, after: Repair) -> Bool {
+  after.fates.size == before.fates.size and every piece, fate in before.fates {
+    if fate is :merged | :lost { after.fates[piece] == fate }
+  }
+}
 
 // Passes over the rare accident in which two pieces would meet with no help.
 pub fn Round.new(level: Level, edit rng: Rng) -> Round {
+  claim result.is_up_to_date()
+
   for _ in 0..max_deals {
     dealt = Round.deal(level, edit rng)
     if not dealt.has_free_join() { return dealt }
@@ -66,6 +91,8 @@ fn Round.has_free_join(self) -> Bool {
 }
 
 fn Round.deal(level: Level, edit rng: Rng) -> Round {
+  claim result.is_up_to_date()
+
   accident = Accident.new(level.vase, level.break_count, edit rng)
 
   // Mates are nudged away from each other, so they seldom meet without help.
@@ -79,12 +106,15 @@ fn Round.deal(level: Level, edit rng: Rng) -> Round {
     Stray { drift, offset: drift_offset(drift) }
   })
 
+  clock = nearest(accident.end_time() * F64(level.beat_ticks))
+  if clock <= level.break_count * level.beat_ticks { panic("shards take over a beat to settle") }
+
   Round {
     level,
     repair: Repair.new(accident.shards, level.break_count),
     cat: Cat.new(F64(room.width / 2)),
     strays,
-    clock: nearest(accident.end_time() * F64(level.beat_ticks)),
+    clock,
     accident,
   }
 }
@@ -166,8 +196,22 @@ pub fn Round.tick(edit self) {
   steps = if @is_hurrying() { hurry_factor } else { 1 }
   for _ in 0..steps {
     if @is_over() { return }
-    @clock -= 1
-    for broken in reverse 0..@level.break_count { @judge(broken) }
+    @step_back()
+  }
+}
+
+fn Round.step_back(edit self) {
+  claim if (old self).is_up_to_date() { @is_up_to_date() }
+
+  @clock -= 1
+  for broken in reverse 0..@level.break_count {
+    invariant if (old self).is_up_to_date() {
+      every piece in broken..@repair.fates.size {
+        if @repair.fates[piece] is :broken { @clock > @moment(piece) }
+      }
+    }
+
+    @judge(broken)
   }
 }
 
