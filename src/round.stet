@@ -48,6 +48,14 @@ pub type Round {
   clock: Int,
 }
   claim @repair.fates.size == 2 * @level.break_count + 1 and @strays.size == @repair.fates.size
+  // A piece is only ever lost if it's off course, and never before its moment.
+  claim every piece in 1..@repair.fates.size {
+    if @repair.fates[piece] is :lost {
+      @strays[piece].drift != 0 and @clock <= (piece - 1) / 2 * @level.beat_ticks
+    }
+  }
+  // Only a pat can put a piece on course, or knock it off.
+  claim every method except [play, pat] { have_same_drifts(old @strays, @strays) }
   // This can't be claimed of every Round, since a break is overdue just before it's judged.
   claim every pub method {
     if (old self).is_up_to_date() { @is_up_to_date() }
@@ -69,6 +77,18 @@ spec fn keeps_what_is_settled(before: Repair, after: Repair) -> Bool {
   after.fates.size == before.fates.size and every piece, fate in before.fates {
     if fate is :merged | :lost { after.fates[piece] == fate }
   }
+}
+
+spec fn have_same_drifts(before: [Stray], after: [Stray]) -> Bool {
+  after.size == before.size and every piece, was in before { after[piece].drift == was.drift }
+}
+
+spec fn Round.is_open(self, broken: Int) -> Bool {
+  @repair.fates[2 * broken + 1] is :loose and @repair.fates[2 * broken + 2] is :loose
+}
+
+spec fn Round.is_mended(self, broken: Int) -> Bool {
+  @repair.fates[2 * broken + 1] is :merged and @repair.fates[2 * broken + 2] is :merged
 }
 
 // Passes over the rare accident in which two pieces would meet with no help.
@@ -150,6 +170,10 @@ pub fn Round.pixels(self, piece: Piece, pose: Pose) -> List<Pixel> {
 pub type Move = dart(Side) | leap | pat
 
 pub fn Round.play(edit self, move: Move) {
+  // A move takes no time, and settles nothing by itself.
+  claim @clock == old @clock and identical(@repair, old @repair)
+  claim if move is not :pat { have_same_drifts(old @strays, @strays) }
+
   match move {
     :dart(side) => @cat.dart(side)
     :leap => @cat.leap()
@@ -159,6 +183,10 @@ pub fn Round.play(edit self, move: Move) {
 
 // Swipes, and sends one piece in reach a step in the direction that the cat is facing.
 fn Round.pat(edit self) {
+  claim every piece, was in old @strays {
+    @strays[piece].drift == was.drift or @strays[piece].drift == was.drift + @cat.facing.sign
+  }
+
   @cat.swipe()
   piece = @target() else return
   sign = @cat.facing.sign
@@ -216,6 +244,15 @@ fn Round.step_back(edit self) {
 }
 
 fn Round.judge(edit self, broken: Piece) {
+  require broken < @level.break_count
+
+  // Two loose mates join just if they touch, or if their moment finds them with the same drift.
+  claim if (old self).is_open(broken) {
+    (a, b) = halves(broken)
+    are_level = @clock <= @moment(broken) and @strays[a].drift == @strays[b].drift
+    @is_mended(broken) == ((old self).are_touching(a, b) or are_level)
+  }
+
   (first, second) = halves(broken)
   if not (@repair.is_loose(first) and @repair.is_loose(second)) { return }
 
@@ -252,6 +289,9 @@ fn Round.join(edit self, a: Piece, b: Piece) {
 }
 
 fn Round.lose(edit self, missed: Piece) {
+  require whole_vase < missed < @strays.size
+  proved require @strays[missed].drift != 0 and @clock <= @moment(parent(missed))
+
   @repair.lose(missed)
   @outcomes.push(Outcome { broken: parent(missed), lost: missed, pose: @pose(missed) })
   @bring_into_play(parent(missed), @pose(mate(missed)).at)

@@ -44,7 +44,15 @@ pub fn Shape.standing(self, x: F64, surface_y: Int, angle: F64) -> Pose {
 
 // Returns whether two patches overlap, or have pixels that share a side.
 pub fn are_in_contact(one: [Pixel], other: [Pixel]) -> Bool {
+  claim result == any a in one {
+    any b in other { are_together(a, b) }
+  }
+
   one.any(a => other.any(b => (a.x - b.x).abs() + (a.y - b.y).abs() <= 1))
+}
+
+spec fn are_together(a: Pixel, b: Pixel) -> Bool {
+  (a.x == b.x and -1 <= a.y - b.y <= 1) or (a.y == b.y and -1 <= a.x - b.x <= 1)
 }
 
 pub fn nearest(value: F64) -> Int { value.round().to_int() else panic("positions are finite") }
