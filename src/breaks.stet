@@ -32,6 +32,32 @@ pub fn is_within(piece: Piece, larger: Piece) -> Bool {
   piece == larger or (piece > larger and is_within(parent(piece), larger))
 }
 
+// What the claims use in place of `is_within`, so that a slip in that one wouldn't change them.
+pub spec fn came_from(piece: Int, larger: Int) -> Bool {
+  decreases max(piece, 0)
+
+  piece == larger or (piece > whole_vase and came_from((piece - 1) / 2, larger))
+}
+
+pub spec fn came_from_a_half(piece: Int, larger: Int) -> Bool {
+  came_from(piece, 2 * larger + 1) or came_from(piece, 2 * larger + 2)
+}
+
+pub proof fn is_made_of_its_halves(larger: Piece) {
+  claim every piece: Piece {
+    came_from(piece, larger) == (piece == larger or came_from_a_half(piece, larger))
+  } by {
+    descends_through_a_half(piece, larger)
+  }
+}
+
+proof fn descends_through_a_half(piece: Piece, larger: Piece) {
+  decreases piece
+  claim came_from(piece, larger) == (piece == larger or came_from_a_half(piece, larger))
+
+  if piece != whole_vase { descends_through_a_half(parent(piece), larger) }
+}
+
 // Returns how many shards a piece ends up in.
 pub fn shard_count(piece: Piece, break_count: Size) -> Size {
   if piece >= break_count { return 1 }

@@ -1,6 +1,6 @@
 // Which piece each cell of the vase belongs to, and which pieces may join. This module knows
 // nothing of time or space, and it's the only one that can move a cell from one piece to another.
-import ./breaks { Piece, mate, parent, piece_count, whole_vase }
+import ./breaks { Piece, came_from, mate, parent, piece_count, whole_vase }
 
 pub type Fate =
   | broken  // Its own break isn't settled yet, so it doesn't exist.
@@ -8,8 +8,13 @@ pub type Fate =
   | merged  // It has become part of the piece that it broke from.
   | lost    // It missed its moment, and stays behind.
 
-// `owners` has an item for each cell, and `fates` has one for each piece.
-pub type Repair { pub readonly owners: List<Piece>, pub readonly fates: List<Fate> }
+// `owners` and `shards` have an item for each cell, and `fates` has one for each piece.
+pub type Repair {
+  pub readonly owners: List<Piece>,
+  // Only claims read this. As a ProofOnly, it would leave the tests no way to compare two games.
+  pub readonly shards: List<Piece>,
+  pub readonly fates: List<Fate>,
+}
   claim @fates.size % 2 == 1
   claim @fates[whole_vase] is :broken | :loose
   // A shard has no break of its own to settle.
@@ -21,11 +26,32 @@ pub type Repair { pub readonly owners: List<Piece>, pub readonly fates: List<Fat
   claim every piece in 1..@fates.size {
     (@fates[(piece - 1) / 2] is :broken) == (@fates[piece] is :broken | :loose)
   }
+  // A cell is in its own shard, or in a piece which that shard was once a part of.
+  claim @shards.size == @owners.size
+  claim every cell, shard in @shards {
+    shard >= @fates.size / 2 and came_from(shard, @owners[cell])
+  }
+  // A piece that exists has all of its shards' cells, apart from the holes.
+  claim every cell, shard in @shards {
+    every piece, fate in @fates {
+      if fate is :loose | :lost and came_from(shard, piece) {
+        @owners[cell] == piece or @fates[@owners[cell]] is :lost
+      }
+    }
+  }
+
+pub proof fn holes_are_the_missed_shards(mending: Repair, cell: Size) {
+  require cell < mending.owners.size
+  claim mending.is_hole(cell) == any piece in 0..mending.fates.size {
+    mending.fates[piece] is :lost and came_from(mending.shards[cell], piece)
+  }
+}
 
 // `shards` says which shard each cell ended up in.
 pub fn Repair.new(shards: [Piece], break_count: Size) -> Repair {
   require shards.all(shard => break_count <= shard <= 2 * break_count)
-  claim result.owners == shards and result.fates.size == 2 * break_count + 1
+  claim result.owners == shards and result.shards == shards
+  claim result.fates.size == 2 * break_count + 1
   claim every fate in result.fates { fate is :broken | :loose }
   claim every cell in 0..shards.size { not result.is_hole(cell) }
 
@@ -33,7 +59,7 @@ pub fn Repair.new(shards: [Piece], break_count: Size) -> Repair {
     if piece < break_count { Fate.broken } else { Fate.loose }
   })
 
-  Repair { owners: copy shards, fates }
+  Repair { owners: copy shards, shards: copy shards, fates }
 }
 
 pub fn Repair.is_loose(self, piece: Piece) -> Bool {
@@ -72,6 +98,7 @@ pub fn Repair.join(edit self, a: Piece, b: Piece) -> Bool {
 
   if a == whole_vase or not @is_loose(a) or not @is_loose(b) or b != mate(a) { return false }
   joined = parent(a)
+  proof breaks.is_made_of_its_halves(joined)
   @owners = @owners.map(owner => if owner == a or owner == b { joined } else { owner })
   @fates[a] = :merged
   @fates[b] = :merged
@@ -104,6 +131,7 @@ pub fn Repair.lose(edit self, missed: Piece) {
 
   kept = mate(missed)
   heir = parent(missed)
+  proof breaks.is_made_of_its_halves(heir)
   @owners = @owners.map(owner => if owner == kept { heir } else { owner })
   @fates[missed] = :lost
   @fates[kept] = :merged

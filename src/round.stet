@@ -48,6 +48,7 @@ pub type Round {
   clock: Int,
 }
   claim @repair.fates.size == 2 * @level.break_count + 1 and @strays.size == @repair.fates.size
+  claim @repair.shards == @accident.shards
   // A piece is only ever lost if it's off course, and never before its moment.
   claim every piece in 1..@repair.fates.size {
     if @repair.fates[piece] is :lost {
