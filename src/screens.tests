@@ -1,4 +1,4 @@
-import ./breaks { is_within, parent, whole_vase }
+import ./breaks { Piece, halves, is_within, parent, whole_vase }
 import ./cat { Cat }
 import ./level { LevelIndex }
 import ./player
@@ -123,12 +123,16 @@ fn expect_pieces(seen: Sight, played: Round) {
   for spot, _ in expected { expect glazed.has(spot) or is_hidden(spot, seen, played) }
 }
 
+fn letter_of(broken: Piece, played: Round) -> Char {
+  "ABCDEFG".char_list()[played.level.break_count - 1 - broken]
+}
+
 // Each piece has its tag straight above it, and the arrows lead back to its course.
 fn expect_tags(seen: Sight, played: Round) {
   (tags, pieces) = (seen.tags(), played.loose_pieces().filter(piece => piece != whole_vase))
   expect tags.size == pieces.size
   for piece in pieces {
-    letter = "ABCDEFG".char_list()[played.level.break_count - 1 - parent(piece)]
+    letter = letter_of(parent(piece), played)
     at = played.pose(piece).at
     expect tags.any(tag => {
       is_above = (F64(tag.at.x) - at.x).abs() <= 0.5 and F64(tag.at.y) < at.y
@@ -146,15 +150,55 @@ fn expect_cat(seen: Sight, guilty: Cat) {
   }
 }
 
-test "all through a round, the screen shows the loose pieces, tags and cat where they are" {
+// The dot hasn't passed a break that's still open, and has reached each one that was missed.
+fn expect_timeline(line: [Char], played: Round) {
+  fates = played.repair.fates
+  for broken in 0..played.level.break_count {
+    moment = 1 + (line.find(letter_of(broken, played)) else panic("a break has no letter"))
+    (first, second) = halves(broken)
+    is_missed = fates[first] is :lost or fates[second] is :lost
+    expect line[moment]
+      == if fates[broken] is :broken { ' ' } else if is_missed { '✗' } else { '✓' }
+
+    dot = line.find('●') else continue  // It's behind a letter.
+    if fates[broken] is :broken { expect dot > moment }
+    if is_missed { expect dot < moment }
+  }
+}
+
+// An outline is drawn only where one of the pieces should be.
+fn expect_outlines(seen: Sight, played: Round) {
+  on_course = played.loose_pieces().flat_map(piece => played.pixels(piece, played.true_pose(piece)))
+  for spot in seen.spots_of([0x46557f]) {
+    expect on_course.any(pixel => pixel.x == spot.x and pixel.y == spot.y)
+  }
+}
+
+// A gray piece is drawn only where one was lost, or straight below that.
+fn expect_lost_pieces(seen: Sight, played: Round) {
+  var columns = Set<Int>()
+  for outcome in played.outcomes {
+    if outcome.lost is some(piece) {
+      columns.extend(played.pixels(piece, outcome.pose).map(pixel => pixel.x))
+    }
+  }
+
+  for spot in seen.spots_of([0x484452]) { expect columns.has(spot.x) }
+}
+
+test "all through a round, the screen shows things as the round has them" {
   index: LevelIndex = each(0, 2, 4)
   pace = each(Pace.steady, Pace.slow)
   var playing = Game.new(3)
   for _ in 0..index { playing.rewind_at(:idle) }
   while playing.phase is not :rewinding { playing.go_on() }
   while playing.phase is :rewinding {
-    seen = Sight.new(draw(playing, 1))
+    screen = draw(playing, 1)
+    expect_timeline(screen.text().lines()[1].char_list(), playing.round)
+    seen = Sight.new(screen)
     expect_pieces(seen, playing.round)
+    expect_outlines(seen, playing.round)
+    expect_lost_pieces(seen, playing.round)
     expect_tags(seen, playing.round)
     expect_cat(seen, playing.round.cat)
     if player.next_move(playing.round) is some(move) { playing.play(move) }

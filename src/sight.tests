@@ -78,7 +78,7 @@ pub fn Sight.fur(self) -> List<Spot> { @spots_of([0xf5a142, 0xc26f24, 0xfff1dc])
 
 pub fn Sight.eyes(self) -> List<Spot> { @spots_of([0x1c3b1e]) }
 
-fn Sight.spots_of(self, colors: [Rgb]) -> List<Spot> {
+pub fn Sight.spots_of(self, colors: [Rgb]) -> List<Spot> {
   @figures.filter_map((spot, color) => if colors.has(color) { spot } else { none })
 }
 
