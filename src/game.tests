@@ -34,6 +34,14 @@ test "time waits for the first move, and stops again in a pause" {
   expect game.round.time() < start
 }
 
+test "a move ends a pause" {
+  var game = ready_game()
+  game.go_on()
+  game.toggle_pause()
+  game.play(:pat)
+  expect game.phase is :rewinding and game.round.cat.is_swiping()
+}
+
 test "a round closes with the film, which a late pat doesn't skip" {
   var game = ready_game()
   game.play_well()

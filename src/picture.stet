@@ -104,6 +104,14 @@ test "figures show as blocks at any scale, and the backdrop doesn't" {
   for (x, y) in [(0, 0), (1, 1), (2, 0), (2, 1), (-1, 1), (80, 0)] { picture.plot(x, y, 0xffffff) }
   expect picture.to_frame(1).text().trim() == "▀▄█"
   expect picture.to_frame(2).text().trim() == "██  ██\n  ████"
+  expect picture.to_frame(3).text().trim() == "███   ███\n▀▀▀▄▄▄███\n   ██████"
+}
+
+test "a label stays on its pixel at any scale" {
+  (scale, row, column) = each((1, 5, 29), (2, 10, 59), (3, 15, 89))
+  var picture = Picture.new(0)
+  picture.label(30, 10, "A>>", Style {})
+  expect picture.to_frame(scale).text().lines()[row].find('A') == column
 }
 
 test "a label at an edge is shown whole" {

@@ -258,6 +258,16 @@ test "in a crowd, a pat goes to the piece that it helps" {
   expect round.target() == 3
 }
 
+test "of two pieces that a pat would help, it goes to the nearer" {
+  (near, far) = each((2, 3), (3, 2))
+  var round = round_of(0, 1)
+  round.put_together(2, 3, 40.0)
+  round.strays[far].offset.x += each(-3.0, 3.0)
+  for piece in round.loose_pieces() { round.strays[piece].drift = -1 }
+  round.line_up(near, :right)
+  expect round.is_in_reach(far) and round.target() == near
+}
+
 test "a piece can't be patted through a wall" {
   var round = round_of(0, 1)
   round.line_up(2, each(Side.all))
