@@ -166,10 +166,13 @@ fn expect_timeline(line: [Char], played: Round) {
   }
 }
 
+const outline_blue: Rgb = 0x46557f
+const lost_gray: Rgb = 0x484452
+
 // An outline is drawn only where one of the pieces should be.
 fn expect_outlines(seen: Sight, played: Round) {
   on_course = played.loose_pieces().flat_map(piece => played.pixels(piece, played.true_pose(piece)))
-  for spot in seen.spots_of([0x46557f]) {
+  for spot in seen.spots_of([outline_blue]) {
     expect on_course.any(pixel => pixel.x == spot.x and pixel.y == spot.y)
   }
 }
@@ -183,7 +186,7 @@ fn expect_lost_pieces(seen: Sight, played: Round) {
     }
   }
 
-  for spot in seen.spots_of([0x484452]) { expect columns.has(spot.x) }
+  for spot in seen.spots_of([lost_gray]) { expect columns.has(spot.x) }
 }
 
 test "all through a round, the screen shows things as the round has them" {
@@ -204,4 +207,13 @@ test "all through a round, the screen shows things as the round has them" {
     if player.next_move(playing.round) is some(move) { playing.play(move) }
     for _ in 0..pace.ticks_per_key { playing.tick() }
   }
+}
+
+test "a stray piece has an outline, and only a missed one turns gray" {
+  var playing = Game.new(3)
+  while playing.phase is not :rewinding { playing.go_on() }
+  start = Sight.new(draw(playing, 1))
+  expect not start.spots_of([outline_blue]).is_empty() and start.spots_of([lost_gray]).is_empty()
+  while playing.round.outcomes.is_empty() { playing.tick() }
+  expect not Sight.new(draw(playing, 1)).spots_of([lost_gray]).is_empty()
 }
