@@ -6,6 +6,8 @@
   here: one of its two pieces is lost, and the other goes on to the larger break without it.
 - **Is a graze a meeting?** SPEC.md doesn't say how closely pieces must "meet". Any touch on the screen
   counts here, so a piece that's one pat off course still joins about four times in ten.
+- **What is a human pace?** Rule 7 takes it to be five keys a second, a quarter of a second behind
+  the screen, with a retry allowed.
 
 ## Rules that must always hold
 1. Every cell of the vase belongs to exactly one piece, from the first moment to the last.
@@ -22,7 +24,8 @@
 - Matching pieces join wherever they touch, even early, off course or by a lucky ricochet. They touch
   when two of their pixels overlap or share a side. A corner isn't enough.
 - No break mends itself. An accident in which one would is replaced before it's shown.
-- A pat counts at once, even if the piece is still sliding when its moment comes.
+- A pat counts at once, even if the piece is still sliding when its moment comes. Two pieces that
+  need the same pats at their moment join, since they're sliding to the same place.
 - A pat hits one piece. If several are in reach, it goes to one that it helps, and then the nearest.
 - Time runs three times as fast while every piece is on course.
 - Time stands still until the cat's first move, and while the window is too small. A move ends a pause.

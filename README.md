@@ -25,18 +25,37 @@ the timeline gets back to A, and then come B, C and so on. A joined piece gets a
 nudge of its own, so stay close.
 
 ## What's proved
-In src/repair.stet, which is the only code that can move a cell from one piece to another:
+Of the vase, in src/repair.stet, which is the only code that can move a cell between pieces:
 - Every cell belongs to exactly one piece, and that piece exists.
 - Two pieces can be joined exactly when they came from the same break and both are in play.
 - A break can't be settled while a smaller one below it isn't.
-- Losing a piece makes holes of just its cells, and joining neither makes a hole nor fills one.
+- A cell is a hole exactly when its shard was lost, alone or as a part of a larger piece.
 - The score is 100% exactly when there are no holes.
 
-In src/referee.stet: pieces that touch are joined, nothing is lost before its moment, a break is
-always decided at its moment, and a piece that's on course is never the one that's lost. Working out
-whether pieces touch and when the moment is, and acting on the decision, are only tested.
+Of a round, whatever keys you press, in src/round.stet and src/referee.stet:
+- No break is still open once its moment has come.
+- What's joined stays joined, and what's lost stays lost.
+- A piece is never lost while it's on course, or before its moment.
+- Only a pat changes how many pats a piece needs.
+- Each time that two matching pieces are judged, they join exactly if they're found to touch, or if
+  it's their moment and they need the same pats. So a pat counts while its piece is still sliding.
+
+The proofs count ticks and pats, and stop short of positions and the screen. That two patches of
+pixels touch just when they overlap or share a side is proved. Where the pixels are, the shortcut
+that skips pairs which are far apart, and that pieces are judged at each instant before their moment
+are only tested. So are which piece a pat hits, and that time moves on at all.
 
 ## What's only tested
-The cracks, the flights, the cat, the films, the screens and the keys. On generated accidents, a
-simple player that presses five keys a second makes every vase whole, and one that does nothing never
-does. Indexes and arithmetic that aren't proved safe are checked at run time.
+- **Meeting.** At each tick of generated rounds, pieces join just when their pixels meet, and a real
+  pat in the last ticks saves a piece.
+- **What you see.** Screens of 80 by 24 are read back, and their pieces, tags, cat and timeline are
+  compared with the round. The closing film, the score and the tally show just the missed shards.
+- **A human pace.** The player in src/human.tests sees only the screen, reacts a quarter of a second
+  late and presses five keys a second. It makes 40 fixed accidents' vases whole at the first try, and
+  generated ones with one retry at most. Nothing proves that of every accident.
+- The cracks, the flights, the cat's moves and the keys.
+
+## What's checked at run time
+- No vase mends itself. Each accident is first played with no moves, and replaced if anything joins.
+- A round's clock starts later than every break, which the proof about moments relies on.
+- Indexes and arithmetic that aren't proved safe. The proofs don't rule out a panic.
