@@ -196,13 +196,15 @@ test "a pat moves one piece one step, the way that the cat is facing" {
 fn Round.pat_onto_course(edit self, piece: Piece) {
   @line_up(piece, if @drift(piece) < 0 { :right } else { :left })
 
-  // The upper half of a tall piece takes the start of a leap.
+  // The upper half of a tall piece takes the start of a leap, and a pat knocks it higher.
   @play(:leap)
-  for _ in 0..2 {
-    if @target() != piece { @cat.tick() }
-  }
+  for _ in 0..@drift(piece).abs() {
+    for _ in 0..2 {
+      if @target() != piece { @cat.tick() }
+    }
 
-  for _ in 0..@drift(piece).abs() { @play(:pat) }
+    @play(:pat)
+  }
 }
 
 type LastTicks = Size where 1 <= it <= 4
@@ -213,8 +215,15 @@ test "a pat in the last ticks before a moment saves the piece" (
   choice: u8,
   ticks_left: LastTicks,
 ) {
-  var round = round_of(index, seed)
-  late: Piece = 1 + Int(choice) % (2 * round.level.break_count)
+  late: Piece = 1 + Int(choice) % (2 * levels[index].break_count)
+  expect_late_save(round_of(index, seed), late, ticks_left)
+}
+
+test "late pats save a piece that the first of them knocks out of reach from the floor" {
+  expect_late_save(round_of(3, 130), late: 2, ticks_left: 2)
+}
+
+fn expect_late_save(take round: Round, late: Piece, ticks_left: LastTicks) {
   while round.clock > parent(late) * round.level.beat_ticks + ticks_left {
     round.tick_neglecting([late])
   }
