@@ -1,5 +1,6 @@
 // A cheap way for a test to get through a round. It looks inside the Round and reacts at once, so
 // it doesn't show what a person can do. human.tests has a player that does.
+import random
 import ./cat { Side }
 import ./round { Move, Round }
 
@@ -21,4 +22,18 @@ pub fn next_move(playing: Round) -> Move? {
   }
 
   if ahead < -2.0 { :dart(back) } else if ahead > 10.0 { :dart(push) } else { :leap }
+}
+
+// A key for each tick of the longest round, as if a real cat were on the keyboard.
+pub fn mashed_keys(seed: u32) -> List<Move> {
+  var rng = random.new(seed), keys = List<Move>()
+  while keys.size < 1300 {
+    // A run of one move takes the cat around the room, where single ones would cancel out.
+    move = [Move.dart(:left), Move.dart(:right), Move.leap][rng.below(3)]
+    for _ in 0..rng.between(1, 30) {
+      keys.push(if rng.chance(0.3) { Move.pat } else { move })
+    }
+  }
+
+  keys
 }

@@ -159,6 +159,19 @@ test "matching pieces join exactly when they're seen to meet" (
   }
 }
 
+test "a pat's hop doesn't bring mates together without joining them" {
+  var round = round_of(4, 0), have_met = false
+  for move in player.mashed_keys(0) {
+    round.play(move)
+    are_loose = round.repair.is_loose(3) and round.repair.is_loose(4)
+    if are_loose and round.are_seen_to_meet(3, 4, round.repair) { have_met = true }
+    round.tick()
+  }
+
+  expect round.is_over()
+  expect not have_met or (round.repair.fates[3] is :merged and round.repair.fates[4] is :merged)
+}
+
 test "a piece that's held at any spot around its mate joins it only where they meet" {
   start = round_of(each(0, 4), 1)
   (a, b) = halves(start.level.break_count - 1)
