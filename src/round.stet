@@ -175,6 +175,10 @@ pub fn Round.play(edit self, move: Move) {
   claim @clock == old @clock and identical(@repair, old @repair)
   claim if move is not :pat { have_same_drifts(old @strays, @strays) }
 
+  // Pieces move only in a tick, where they're judged, so no screen shows a touch that's overlooked.
+  claim identical(@accident, old @accident)
+  claim every piece, was in old @strays { identical(@strays[piece].offset, was.offset) }
+
   match move {
     :dart(side) => @cat.dart(side)
     :leap => @cat.leap()
