@@ -27,8 +27,14 @@ const hurry_factor = 3
 const max_deals = 100
 
 // How far a piece is from its course. `drift` is in pats, and is negative to the left. `offset` is
-// in pixels, and follows the drift smoothly.
-type Stray { drift: Int, offset: Point }
+// in pixels, and follows the drift smoothly. A piece that's patted hops at the next tick.
+type Stray { drift: Int, offset: Point, will_hop: Bool = false }
+
+fn Stray.tick(edit self) {
+  if @will_hop { @offset.y = -pat_hop }
+  @will_hop = false
+  @offset = @offset.mix(drift_offset(@drift), slide_rate)
+}
 
 fn drift_offset(drift: Int) -> Point { vec2(F64(drift * pat_pixels), 0.0) }
 
@@ -202,7 +208,7 @@ fn Round.pat(edit self) {
     @strays[piece].drift += sign
   }
 
-  @strays[piece].offset.y = -pat_hop
+  @strays[piece].will_hop = true
 }
 
 // Returns the piece that a pat would hit. In a crowd, that's the one that the player most likely
@@ -221,10 +227,7 @@ fn Round.would_help(self, piece: Piece) -> Bool { @drift(piece) * @cat.facing.si
 pub fn Round.tick(edit self) {
   @cat.tick()
   for edit outcome in @outcomes { outcome.age += 1 }
-  for piece in @loose_pieces() {
-    edit stray = @strays[piece]
-    stray.offset = stray.offset.mix(drift_offset(stray.drift), slide_rate)
-  }
+  for piece in @loose_pieces() { @strays[piece].tick() }
 
   steps = if @is_hurrying() { hurry_factor } else { 1 }
   for _ in 0..steps {

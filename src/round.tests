@@ -209,7 +209,7 @@ test "a pat moves one piece one step, the way that the cat is facing" {
 fn Round.pat_onto_course(edit self, piece: Piece) {
   @line_up(piece, if @drift(piece) < 0 { :right } else { :left })
 
-  // The upper half of a tall piece takes the start of a leap, and a pat knocks it higher.
+  // The upper half of a tall piece takes the start of a leap.
   @play(:leap)
   for _ in 0..@drift(piece).abs() {
     for _ in 0..2 {
@@ -232,7 +232,7 @@ test "a pat in the last ticks before a moment saves the piece" (
   expect_late_save(round_of(index, seed), late, ticks_left)
 }
 
-test "late pats save a piece that the first of them knocks out of reach from the floor" {
+test "late pats save a piece that's barely in reach from the floor" {
   expect_late_save(round_of(3, 130), late: 2, ticks_left: 2)
 }
 
