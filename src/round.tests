@@ -261,6 +261,20 @@ test "a pat in the very last tick counts while the piece is still far off, and t
   expect round.strays[late].offset.x.abs() >= F64(3 * drift) - 0.01
 }
 
+test "a pat doesn't slam down a piece that has just joined high in the air" {
+  var round = round_of(4, 3)
+  for move in player.mashed_keys(3) {
+    target = round.target()
+    var untouched = copy round
+    untouched.tick()
+    round.play(move)
+    round.tick()
+    if target is some(piece) {
+      expect round.strays[piece].offset.y <= untouched.strays[piece].offset.y
+    }
+  }
+}
+
 test "a pat misses a piece that's overhead" {
   var round = round_of(0, 1)
   round.line_up(2, :right)
