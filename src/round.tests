@@ -275,6 +275,21 @@ test "a pat doesn't slam down a piece that has just joined high in the air" {
   }
 }
 
+// In pixels above a piece's course.
+type Height = Int where -10 <= it <= 30
+
+test "at any height, a pat lifts a piece a little, and it settles again" (height: Height) {
+  var resting = Stray { drift: 0, offset: vec2(0.0, F64(-height)) }
+  var patted = Stray { ..resting, will_hop: true }
+  for ticks in 1..=30 {
+    resting.tick()
+    patted.tick()
+    lift = resting.offset.y - patted.offset.y
+    if ticks == 1 { expect 2.0 <= lift <= 3.0 }
+    if ticks == 30 { expect 0.0 <= lift < 0.01 }
+  }
+}
+
 test "a pat misses a piece that's overhead" {
   var round = round_of(0, 1)
   round.line_up(2, :right)
