@@ -31,7 +31,7 @@ const max_deals = 100
 type Stray { drift: Int, offset: Point, will_hop: Bool = false }
 
 fn Stray.tick(edit self) {
-  if @will_hop { @offset.y = -pat_hop }
+  if @will_hop { @offset.y -= pat_hop }
   @will_hop = false
   @offset = @offset.mix(drift_offset(@drift), slide_rate)
 }
