@@ -1,6 +1,7 @@
 import ./level { LevelIndex, levels }
 import ./player
 import ./repair { Fate }
+import ./sight
 
 fn round_of(index: LevelIndex, seed: u32) -> Round {
   var rng = random.new(seed)
@@ -324,6 +325,36 @@ test "a piece can't be patted through a wall" {
   round.line_up(2, each(Side.all))
   for _ in 0..100 { round.pat() }
   expect 0.0 < round.true_pose(2).at.x + drift_offset(round.drift(2)).x < F64(room.width)
+}
+
+test "the piece that's left after a miss stays where it was" {
+  var round = round_of(0, 1)
+  while round.clock > round.level.beat_ticks + 1 { round.tick() }
+  before = copy round
+  round.tick()
+  kept: Piece = if round.repair.fates[3] is :lost { 4 } else { 3 }
+  expect (round.seen_middle(1) - before.seen_middle(kept)).length() <= 2.0
+}
+
+fn Round.seen_middle(self, piece: Piece) -> Point { sight.middle_of(@pixels(piece, @pose(piece))) }
+
+test "a piece with holes can be patted back from a wall" {
+  var round = round_of(3, 12)
+  while not round.repair.is_loose(1) { round.tick() }
+  round.pin_to_wall(1, :right)
+  expect round.target() == 1
+}
+
+// Puts a piece against a wall, and has the cat run to that wall and turn around.
+fn Round.pin_to_wall(edit self, piece: Piece, wall: Side) {
+  @strays[piece] = Stray { drift: 20 * wall.sign, offset: drift_offset(20 * wall.sign) }
+  for _ in 0..room.width {
+    @cat.dart(wall)
+    @cat.tick()
+  }
+
+  @cat.dart(if wall is :left { :right } else { :left })
+  @cat.tick()
 }
 
 test "five keys a second are enough to make any vase whole" (index: LevelIndex, seed: u32) {

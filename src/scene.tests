@@ -1,6 +1,7 @@
 import random
 import ./level { LevelIndex }
 import ./player
+import ./sight { Sight }
 
 test "all through a round, every loose piece's tag can be read" {
   index: LevelIndex = each(0, 4)
@@ -20,6 +21,18 @@ test "all through a round, every loose piece's tag can be read" {
     if player.next_move(playing) is some(move) { playing.play(move) }
     for _ in 0..15 { playing.tick() }
   }
+}
+
+test "a piece with holes has its tag over what's left of it" {
+  var rng = random.new(12)
+  var playing = Round.new(levels[3], edit rng)
+  while not playing.repair.is_loose(1) { playing.tick() }
+  pixels = playing.pixels(1, playing.pose(1))
+  var screen = tui.Frame.new((80, 24))
+  screen.put_frame(0, 2, backward(playing).to_frame(1))
+  expect Sight.new(screen).tags().any(label => {
+    label.letter == 'E' and pixels.any(pixel => pixel.x == label.at.x)
+  })
 }
 
 test "the closing film differs from the opening one only if something was missed" {

@@ -1,7 +1,9 @@
 // Reads a screen of 80 by 24 back from its characters and colors, as a player sees it.
+import vectors { vec2 }
 import extra/tui { Color, Frame, Style }
 import ./cat { Side }
-import ./room
+import ./room { Point }
+import ./shape { Pixel }
 import ./vase { Rgb, Vase }
 
 // The room starts below the heading and the timeline.
@@ -89,4 +91,9 @@ pub fn Sight.cat_x(self, facing: Side) -> Int {
   // By a wall, the tail may be out of the picture.
   if tail.x != 0 and tail.x != room.width - 1 { return tail.x + 6 * facing.sign }
   tail.x + 4 * facing.sign
+}
+
+// Returns where a player would say that a patch of pixels is.
+pub fn middle_of(pixels: [Pixel]) -> Point {
+  vec2(F64(pixels.sum(pixel => pixel.x)), F64(pixels.sum(pixel => pixel.y))) / F64(pixels.size)
 }
