@@ -357,6 +357,29 @@ fn Round.pin_to_wall(edit self, piece: Piece, wall: Side) {
   @cat.tick()
 }
 
+test "however breaks end, a new piece starts where its cells were, and no wall hides it" (
+  index: LevelIndex,
+  seed: u32,
+) {
+  var round = round_of(index, seed), rng = random.new(seed)
+  for broken in reverse 0..round.level.break_count {
+    round.clock = broken * round.level.beat_ticks
+    (a, b) = halves(broken)
+    before = round.pixels(a, round.pose(a)) + round.pixels(b, round.pose(b))
+    if rng.chance(0.4) { round.join(a, b) } else { round.lose([a, b][rng.below(2)]) }
+    kept = before.filter(pixel => not round.repair.is_hole(pixel.cell))
+    expect (round.seen_middle(broken) - sight.middle_of(kept)).length() <= 2.0
+
+    if broken == whole_vase { return }
+    for wall in Side.all {
+      var pinned = copy round
+      for other in pinned.loose_pieces() { pinned.strays[other].drift = 0 }
+      pinned.pin_to_wall(broken, wall)
+      expect pinned.target() == broken and 3.0 <= pinned.seen_middle(broken).x <= 77.0
+    }
+  }
+}
+
 test "five keys a second are enough to make any vase whole" (index: LevelIndex, seed: u32) {
   expect percent_at_pace(index, seed, ticks_per_key: 6) == 100
 }

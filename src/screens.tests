@@ -133,12 +133,20 @@ fn expect_tags(seen: Sight, played: Round) {
   expect tags.size == pieces.size
   for piece in pieces {
     letter = letter_of(parent(piece), played)
-    at = played.pose(piece).at
+    (at, slack) = tag_anchor(played, piece)
     expect tags.any(tag => {
-      is_above = (F64(tag.at.x) - at.x).abs() <= 0.5 and F64(tag.at.y) < at.y
+      is_above = (F64(tag.at.x) - at.x).abs() <= slack and F64(tag.at.y) < at.y
       is_above and tag.letter == letter and tag.pats == -played.drift(piece)
     })
   }
+}
+
+// A piece with holes goes by the pixels that it has left, each of which is rounded to the grid.
+fn tag_anchor(played: Round, piece: Piece) -> (room.Point, F64) {
+  pose = played.pose(piece)
+  pixels = played.pixels(piece, pose)
+  is_intact = pixels == played.accident.shapes[piece].placed(pose)
+  if is_intact { (pose.at, 0.5) } else { (sight.middle_of(pixels), 2.0) }
 }
 
 // A tag or a wall can hide the tail, which leaves the cat's place two pixels in doubt.
