@@ -1,6 +1,5 @@
 // The accident as it really happened: how the vase broke, and where each piece flew.
 import random { Rng }
-import vectors { vec2 }
 import ./breaks { Piece, halves, is_within, parent, piece_count, whole_vase }
 import ./course { Course, Throw }
 import ./fracture
@@ -55,7 +54,7 @@ fn Accident.scatter_halves(edit self, broken: Piece, edit rng: Rng) {
 fn Accident.pose_at_break(self, piece: Piece) -> Pose {
   impact = @courses[parent(piece)].end()
   arm = @shapes[piece].pivot - @shapes[parent(piece)].pivot
-  Pose { ..impact, at: impact.at + arm.rotate(vec2(impact.angle.cos(), impact.angle.sin())) }
+  Pose { ..impact, at: impact.point_at(arm) }
 }
 
 // Returns the direction that leads away from a piece's mate: -1 for left, or 1 for right.

@@ -9,7 +9,7 @@ import ./level { Level }
 import ./referee { Standing }
 import ./repair { Repair }
 import ./room { Point }
-import ./shape { Pixel, Pose, nearest }
+import ./shape { Pixel, Pose, Shape, nearest }
 
 const pat_pixels = 4
 const pat_hop = 3.0
@@ -48,8 +48,9 @@ pub type Round {
   pub readonly repair: Repair,
   pub readonly cat: Cat,
   pub readonly outcomes: List<Outcome> = [],
-  // This has an item for each piece.
+  // These have an item for each piece. Holes shift a piece's middle away from its pivot.
   strays: List<Stray>,
+  middle_shifts: List<Point>,
   // The accident's time in ticks, which counts down.
   clock: Int,
 }
@@ -140,6 +141,7 @@ fn Round.deal(level: Level, edit rng: Rng) -> Round {
     level,
     repair: Repair.new(accident.shards, level.break_count),
     cat: Cat.new(F64(room.width / 2)),
+    middle_shifts: List.filled(strays.size, vec2(0.0, 0.0)),
     strays,
     clock,
     accident,
@@ -166,7 +168,20 @@ pub fn Round.true_pose(self, piece: Piece) -> Pose { @accident.courses[piece].po
 pub fn Round.pose(self, piece: Piece) -> Pose {
   on_course = @true_pose(piece)
   at = on_course.at + @strays[piece].offset
-  Pose { ..on_course, at: vec2(at.x.clamp(wall_gap, F64(room.width) - wall_gap), at.y) }
+  (left, right) = @walls(piece)
+  Pose { ..on_course, at: vec2(at.x.clamp(left, right), at.y) }
+}
+
+// Returns how far a piece's pivot can go each way.
+fn Round.walls(self, piece: Piece) -> (F64, F64) {
+  on_course = @true_pose(piece)
+  shift = @middle(piece, on_course).x - on_course.at.x
+  (wall_gap - shift, F64(room.width) - wall_gap - shift)
+}
+
+// Returns the middle of the cells that a piece has now, which is where the player sees it.
+pub fn Round.middle(self, piece: Piece, pose: Pose) -> Point {
+  pose.point_at(@middle_shifts[piece])
 }
 
 // Returns the cells that a piece has now, which leaves out its holes.
@@ -204,9 +219,8 @@ fn Round.pat(edit self) {
 
   // A wall stops the piece, so pats that go nowhere don't have to be undone later.
   next_x = @true_pose(piece).at.x + drift_offset(@drift(piece) + sign).x
-  if @would_help(piece) or wall_gap <= next_x <= F64(room.width) - wall_gap {
-    @strays[piece].drift += sign
-  }
+  (left, right) = @walls(piece)
+  if @would_help(piece) or left <= next_x <= right { @strays[piece].drift += sign }
 
   @strays[piece].will_hop = true
 }
@@ -215,7 +229,9 @@ fn Round.pat(edit self) {
 // means: one that it would help, and then the nearest.
 pub fn Round.target(self) -> Piece? {
   in_reach = @loose_pieces().filter(piece => piece != whole_vase and @is_in_reach(piece))
-  in_reach.min_by(piece => (not @would_help(piece), (@pose(piece).at.x - @cat.paw_x()).abs()))
+  in_reach.min_by(piece => {
+    (not @would_help(piece), (@middle(piece, @pose(piece)).x - @cat.paw_x()).abs())
+  })
 }
 
 fn Round.is_in_reach(self, piece: Piece) -> Bool {
@@ -290,22 +306,25 @@ fn Round.are_touching(self, a: Piece, b: Piece) -> Bool {
 }
 
 fn Round.join(edit self, a: Piece, b: Piece) {
+  middle = shape.average(@pixels(a, @pose(a)) + @pixels(b, @pose(b)))
   if not @repair.join(a, b) { panic("two loose halves of one break can always be joined") }
-  at = @pose(a).at.mix(@pose(b).at, 0.5)
-  @outcomes.push(Outcome { broken: parent(a), lost: none, pose: Pose { at } })
-  @bring_into_play(parent(a), at)
+  @bring_into_play(parent(a), middle)
+  @outcomes.push(Outcome { broken: parent(a), lost: none, pose: @pose(parent(a)) })
 }
 
 fn Round.lose(edit self, missed: Piece) {
   require whole_vase < missed < @strays.size
   proved require @strays[missed].drift != 0 and @clock <= @moment(parent(missed))
 
+  middle = shape.average(@pixels(mate(missed), @pose(mate(missed))))
   @repair.lose(missed)
   @outcomes.push(Outcome { broken: parent(missed), lost: missed, pose: @pose(missed) })
-  @bring_into_play(parent(missed), @pose(mate(missed)).at)
+  @bring_into_play(parent(missed), middle)
 }
 
-// A new piece appears where it was made, and slides from there to where its own nudge puts it.
-fn Round.bring_into_play(edit self, piece: Piece, at: Point) {
-  @strays[piece].offset = at - @true_pose(piece).at
+// A new piece appears where its cells were, and slides from there to where its own nudge puts it.
+fn Round.bring_into_play(edit self, piece: Piece, middle: Point) {
+  pivot = @accident.shapes[piece].pivot
+  @middle_shifts[piece] = Shape.new(@pixels(piece, Pose { at: pivot })).pivot - pivot
+  @strays[piece].offset = middle - @middle(piece, @true_pose(piece))
 }

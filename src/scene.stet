@@ -100,7 +100,8 @@ pub fn backward(playing: Round) -> Picture {
   art.draw_cat(edit picture, nearest(player.x), player.feet_y(), player.facing, stance(player))
   for outcome in playing.outcomes {
     color: Rgb = if outcome.lost is none { spark_color } else { bad }
-    draw_burst(edit picture, outcome.pose.at, F64(outcome.age) / 12.0, color)
+    center = playing.middle(outcome.lost else outcome.broken, outcome.pose)
+    draw_burst(edit picture, center, F64(outcome.age) / 12.0, color)
   }
 
   picture
@@ -153,7 +154,8 @@ fn tag(edit picture: Picture, playing: Round, piece: Piece, pixels: [Pixel]) {
   }
 
   top = pixels.map(pixel => pixel.y).min() else panic("a piece has at least one shard")
-  picture.label(nearest(playing.pose(piece).at.x), top - 2, tag_text(letter, drift), style)
+  middle = playing.middle(piece, playing.pose(piece))
+  picture.label(nearest(middle.x), top - 2, tag_text(letter, drift), style)
 }
 
 fn tag_text(letter: Char, drift: Int) -> Text {

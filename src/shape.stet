@@ -6,6 +6,11 @@ import ./room { Point }
 // Where a piece's pivot is, and how far the piece has turned clockwise, in radians.
 pub data Pose { at: Point, angle: F64 = 0.0 }
 
+// Returns where a point of the piece is. `arm` leads there from the pivot, in the vase's drawing.
+pub fn Pose.point_at(self, arm: Point) -> Point {
+  @at + arm.rotate(vec2(@angle.cos(), @angle.sin()))
+}
+
 // One cell of the vase, and where it is.
 pub data Pixel { cell: Size, x: Int, y: Int }
 
@@ -20,12 +25,18 @@ const rounding_margin = 2.5
 pub fn Shape.new(drawn: [Pixel]) -> Shape {
   require not drawn.is_empty()
 
-  x = nearest(F64(drawn.sum(pixel => pixel.x)) / F64(drawn.size))
-  y = nearest(F64(drawn.sum(pixel => pixel.y)) / F64(drawn.size))
+  middle = average(drawn)
+  (x, y) = (nearest(middle.x), nearest(middle.y))
   pixels = drawn.map(pixel => Pixel { ..pixel, x: pixel.x - x, y: pixel.y - y })
   farthest = pixels.map(pixel => pixel.x * pixel.x + pixel.y * pixel.y).max()
     else panic("a shape isn't empty")
   Shape { pivot: vec2(F64(x), F64(y)), radius: F64(farthest).sqrt() + rounding_margin, pixels }
+}
+
+pub fn average(pixels: [Pixel]) -> Point {
+  require not pixels.is_empty()
+
+  vec2(F64(pixels.sum(pixel => pixel.x)), F64(pixels.sum(pixel => pixel.y))) / F64(pixels.size)
 }
 
 pub fn Shape.placed(self, pose: Pose) -> List<Pixel> {
