@@ -92,6 +92,22 @@ test "time hurries only while every piece is on course" {
   expect round.clock == start - 4
 }
 
+test "the hurry ends with the join that leaves something to pat" {
+  var round = round_of(0, 1)
+  round.put_together(3, 4, round.true_pose(1).at.x)
+  for piece in round.loose_pieces() {
+    // They meet once they've slid for a tick.
+    round.strays[piece] = Stray {
+      drift: 0,
+      offset: round.strays[piece].offset / (1.0 - slide_rate),
+    }
+  }
+
+  start = round.clock
+  round.tick()
+  expect round.loose_pieces() == [1, 2] and round.clock == start - 1
+}
+
 // Lays two pieces on one spot, and has them stay there.
 fn Round.put_together(edit self, a: Piece, b: Piece, x: F64) {
   for piece in [a, b] {
