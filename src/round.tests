@@ -92,6 +92,22 @@ test "time hurries only while every piece is on course" {
   expect round.clock == start - 4
 }
 
+test "no tick hurries past an instant at which a piece needs a pat" (index: LevelIndex, seed: u32) {
+  var round = round_of(index, seed)
+  while not round.is_over() {
+    for piece in round.loose_pieces() {
+      round.strays[piece] = Stray { drift: 0, offset: drift_offset(0) }
+    }
+
+    var stepped = copy round
+    round.tick()
+    while stepped.clock > round.clock {
+      expect stepped.loose_pieces().all(piece => stepped.drift(piece) == 0)
+      stepped.step_back()
+    }
+  }
+}
+
 test "the hurry ends with the join that leaves something to pat" {
   var round = round_of(0, 1)
   round.put_together(3, 4, round.true_pose(1).at.x)
