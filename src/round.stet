@@ -249,6 +249,7 @@ pub fn Round.tick(edit self) {
   for _ in 0..steps {
     if @is_over() { return }
     @step_back()
+    if not @is_hurrying() { return }
   }
 }
 
