@@ -19,6 +19,22 @@ test "q quits, and the terminal is put back" {
   expect Stdout.out.contains("A>")
 }
 
+test "with no color, a whole vase is drawn solid" {
+  run_as_written()
+  (name, value) = each(("NO_COLOR", "1"), ("TERM", "dumb"))
+  Env.vars["TERM"] = "xterm-256color"
+  Env.vars[name] = value
+  Stdin.after(200ms, "q")
+  expect main() == 0 and Stdout.out.contains("█████████████▀")  // the jug's widest row
+}
+
+test "with color, a vase has its pattern" {
+  run_as_written()
+  Env.vars["TERM"] = each("xterm", "xterm-256color")
+  Stdin.after(200ms, "q")
+  expect main() == 0 and Stdout.out.contains("▀▀▀▀▀▀▀▀▀▀▀▀")  // the jug's band of trim
+}
+
 test "Ctrl-C isn't a success" {
   run_as_written()
   Stdin.after(200ms, "\x03")
