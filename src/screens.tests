@@ -50,6 +50,13 @@ fn expect_on_shelf(playing: Game) {
   left = 24 - (playing.round.accident.shapes[whole_vase].pivot.x.to_int() else panic("no pivot"))
   seen = Sight.new(draw(playing, 1)).glazed(playing.round.level.vase)
   expect seen == expected_vase(playing.round, left)
+  expect_colorless_vase(playing, playing.round, left)
+}
+
+fn expect_colorless_vase(playing: Game, played: Round, left: Int) {
+  blocks = Sight.new(draw(playing, 1)).blocks()
+  on_shelf = blocks.filter(spot => left <= spot.x < left + vase.width and spot.y < room.shelf_y)
+  expect Set.of(on_shelf) == Set.of(expected_vase(played, left).keys())
 }
 
 test "the closing film, the score and the tally show a hole for just the missed shards" {
@@ -74,6 +81,7 @@ test "the closing film, the score and the tally show a hole for just the missed 
   seen = Sight.new(tally)
   for index, played in rounds {
     expect seen.glazed(played.level.vase) == expected_vase(played, 16 * index)
+    expect_colorless_vase(playing, played, 16 * index)
   }
 
   percents = rounds.map(played => expected_percent(played))

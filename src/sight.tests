@@ -56,6 +56,11 @@ pub fn Sight.glazed(self, design: Vase) -> Map<Spot, Rgb> {
   glazed
 }
 
+// Returns the pixels that the characters cover, which is all that shows if there's no color.
+pub fn Sight.blocks(self) -> List<Spot> {
+  @figures.keys().filter(spot => spot.y % 2 == 0 or @rows[spot.y / 2][spot.x] != '▀')
+}
+
 // A piece's label, and its middle. `pats` counts its arrows, and is negative if they point left.
 pub data Tag { letter: Char, pats: Int, at: Spot }
 
