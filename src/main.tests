@@ -2,6 +2,7 @@
 import sockets { FakeSignals }
 import system { FakeEnv, FakeLog, FakeStdin, FakeStdout }
 import unix { FakeTerminal }
+import extra/tui
 
 with Env = FakeEnv.new(),
   Log = FakeLog.new(),
@@ -19,20 +20,27 @@ test "q quits, and the terminal is put back" {
   expect Stdout.out.contains("A>")
 }
 
+// Returns what the terminal showed just before the program gave it back.
+fn shown() -> Text {
+  var screen = tui.Pane.new(80, 24, 0)
+  _ = screen.push(Stdout.out.cut_bytes("\x1b[?1049l").0)
+  screen.frame(0).text()
+}
+
 test "with no color, a whole vase is drawn solid" {
   run_as_written()
   (name, value) = each(("NO_COLOR", "1"), ("TERM", "dumb"))
   Env.vars["TERM"] = "xterm-256color"
   Env.vars[name] = value
   Stdin.after(200ms, "q")
-  expect main() == 0 and Stdout.out.contains("█████████████▀")  // the jug's widest row
+  expect main() == 0 and shown().contains("█████████████▀")  // the jug's widest row
 }
 
 test "with color, a vase has its pattern" {
   run_as_written()
   Env.vars["TERM"] = each("xterm", "xterm-256color")
   Stdin.after(200ms, "q")
-  expect main() == 0 and Stdout.out.contains("▀▀▀▀▀▀▀▀▀▀▀▀")  // the jug's band of trim
+  expect main() == 0 and shown().contains("▀▀▀▀▀▀▀▀▀▀▀▀")  // the jug's band of trim
 }
 
 test "Ctrl-C isn't a success" {

@@ -4,8 +4,8 @@ import ./room
 import ./vase { Rgb }
 
 // Figures are drawn with block characters and the backdrop isn't, so that they can be told apart on
-// a terminal with no colors.
-type Dot { color: Rgb, is_figure: Bool }
+// a terminal with no colors. A faint figure is left out there, since it would look solid.
+type Dot { color: Rgb, is_figure: Bool, is_faint: Bool = false }
 
 type Label { x: Int, y: Int, text: Text, style: Style }
 
@@ -24,6 +24,10 @@ pub fn Picture.plot(edit self, x: Int, y: Int, color: Rgb) {
   @set(x, y, Dot { color, is_figure: true })
 }
 
+pub fn Picture.plot_faintly(edit self, x: Int, y: Int, color: Rgb) {
+  @set(x, y, Dot { color, is_figure: true, is_faint: true })
+}
+
 // Colors a rectangle of the backdrop. That has one color to a cell, so use even rows.
 pub fn Picture.wash(edit self, left: Int, top: Int, width: Int, height: Int, color: Rgb) {
   for y in top..top + height {
@@ -34,6 +38,14 @@ pub fn Picture.wash(edit self, left: Int, top: Int, width: Int, height: Int, col
 // Adds a block of text that's centered on a pixel. It moves up if it would cover an earlier one.
 pub fn Picture.label(edit self, x: Int, y: Int, text: Str, style: Style) {
   @labels.push(Label { x, y, text, style })
+}
+
+// Gives all figures one color, so that none of them needs a cell's background to be seen.
+pub fn Picture.remove_color(edit self) {
+  for edit dot in @dots {
+    is_figure = dot.is_figure and not dot.is_faint
+    dot = Dot { color: if is_figure { 0xffffff } else { 0 }, is_figure }
+  }
 }
 
 pub fn Picture.to_frame(self, scale: Size) -> Frame {

@@ -139,7 +139,7 @@ fn draw_outline(edit picture: Picture, pixels: [Pixel], color: Rgb) {
   inside = Set.of(pixels.map(pixel => (pixel.x, pixel.y)))
   for (x, y) in inside {
     neighbors = [(x - 1, y), (x + 1, y), (x, y - 1), (x, y + 1)]
-    if not neighbors.all(neighbor => inside.has(neighbor)) { picture.plot(x, y, color) }
+    if not neighbors.all(neighbor => inside.has(neighbor)) { picture.plot_faintly(x, y, color) }
   }
 }
 

@@ -18,7 +18,7 @@ pub fn largest_scale(columns: Size, rows: Size) -> Size? {
   if scale >= 1 { scale } else { none }
 }
 
-pub fn draw(playing: Game, scale: Size) -> Frame {
+pub fn draw(playing: Game, scale: Size, has_color: Bool = true) -> Frame {
   var frame = Frame.new((room.width * scale, room_rows * scale + text_rows))
   hud.put_line(edit frame, 0, heading(playing), time_sign(playing))
   if playing.phase is :title | :tally {
@@ -27,7 +27,9 @@ pub fn draw(playing: Game, scale: Size) -> Frame {
     hud.put_timeline(edit frame, 1, playing.round, shown_time(playing))
   }
 
-  frame.put_frame(0, 2, picture_of(playing).to_frame(scale))
+  var picture = picture_of(playing)
+  if not has_color { picture.remove_color() }
+  frame.put_frame(0, 2, picture.to_frame(scale))
   hud.put_line(edit frame, frame.rows - 1, caption(playing), keys(playing.phase))
   frame
 }

@@ -54,7 +54,7 @@ fn expect_on_shelf(playing: Game) {
 }
 
 fn expect_colorless_vase(playing: Game, played: Round, left: Int) {
-  blocks = Sight.new(draw(playing, 1)).blocks()
+  blocks = Sight.new(draw(playing, 1, has_color: false)).blocks()
   on_shelf = blocks.filter(spot => left <= spot.x < left + vase.width and spot.y < room.shelf_y)
   expect Set.of(on_shelf) == Set.of(expected_vase(played, left).keys())
 }

@@ -17,7 +17,7 @@ const move_keys: List<(Key, Move)> = [
   (:char(' '), :pat),
 ]
 
-pub fn show(edit playing: Game) {
+pub fn show(edit playing: Game, has_color: Bool = true) {
   if ui.is_pressed(:char('q')) { ui.quit() }
   ui.with_size((columns, rows) => {
     // Time stands still while the room can't be seen.
@@ -32,7 +32,7 @@ pub fn show(edit playing: Game) {
     if ui.is_pressed(:char('p')) { playing.toggle_pause() }
     if ui.is_pressed(:char('r')) { playing.retry() }
     if playing.is_moving() and ui.every("tick", tick) { playing.tick() }
-    ui.canvas((edit frame) => put_centered(edit frame, screens.draw(playing, scale)))
+    ui.canvas((edit frame) => put_centered(edit frame, screens.draw(playing, scale, has_color)))
   })
 }
 
