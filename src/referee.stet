@@ -14,6 +14,10 @@ pub fn verdict(standing: Standing) -> Verdict {
     standing.are_touching or standing.first_drift == standing.second_drift
   }
 
+  // Of two that miss, the one that's nearer its course is kept.
+  claim if result is :lose_first { standing.first_drift.abs() >= standing.second_drift.abs() }
+  claim if result is :lose_second { standing.second_drift.abs() >= standing.first_drift.abs() }
+
   // A piece that's on course is never lost.
   claim if standing.first_drift == 0 { result is not :lose_first }
   claim if standing.second_drift == 0 { result is not :lose_second }

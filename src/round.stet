@@ -196,6 +196,16 @@ pub fn Round.play(edit self, move: Move) {
   claim @clock == old @clock and identical(@repair, old @repair)
   claim if move is not :pat { have_same_drifts(old @strays, @strays) }
 
+  // A pat changes only the piece that it hits, and always counts if it's toward that one's course.
+  claim every piece, was in old @strays {
+    if (old self).target() != piece { @strays[piece].drift == was.drift }
+  }
+
+  claim if move is :pat and (old self).target() is some(hit) {
+    (was, sign) = ((old @strays)[hit].drift, (old @cat).facing.sign)
+    if was * sign < 0 { @strays[hit].drift == was + sign }
+  }
+
   // Pieces move only in a tick, where they're judged, so no screen shows a touch that's overlooked.
   claim identical(@accident, old @accident)
   claim every piece, was in old @strays { identical(@strays[piece].offset, was.offset) }
@@ -213,8 +223,9 @@ fn Round.pat(edit self) {
     @strays[piece].drift == was.drift or @strays[piece].drift == was.drift + @cat.facing.sign
   }
 
+  hit = @target()
   @cat.swipe()
-  piece = @target() else return
+  piece = hit else return
   sign = @cat.facing.sign
 
   // A wall stops the piece, so pats that go nowhere don't have to be undone later.
@@ -241,12 +252,18 @@ fn Round.is_in_reach(self, piece: Piece) -> Bool {
 fn Round.would_help(self, piece: Piece) -> Bool { @drift(piece) * @cat.facing.sign < 0 }
 
 pub fn Round.tick(edit self) {
+  // Time runs backward until the round is over, and never at more than three times the speed.
+  claim old @clock - 3 <= @clock <= old @clock
+  claim @clock < old @clock or @is_over()
+
   @cat.tick()
   for edit outcome in @outcomes { outcome.age += 1 }
   for piece in @loose_pieces() { @strays[piece].tick() }
 
   steps = if @is_hurrying() { hurry_factor } else { 1 }
-  for _ in 0..steps {
+  for step in 0..steps {
+    invariant @clock == old @clock - step
+
     if @is_over() { return }
     @step_back()
     if not @is_hurrying() { return }
@@ -254,6 +271,7 @@ pub fn Round.tick(edit self) {
 }
 
 fn Round.step_back(edit self) {
+  claim @clock == old @clock - 1
   claim if (old self).is_up_to_date() { @is_up_to_date() }
 
   @clock -= 1
@@ -307,6 +325,10 @@ fn Round.are_touching(self, a: Piece, b: Piece) -> Bool {
 }
 
 fn Round.join(edit self, a: Piece, b: Piece) {
+  require whole_vase < a < @strays.size and b < @strays.size
+  proved require @are_touching(a, b)
+    or (@clock <= @moment(parent(a)) and @strays[a].drift == @strays[b].drift)
+
   middle = shape.average(@pixels(a, @pose(a)) + @pixels(b, @pose(b)))
   if not @repair.join(a, b) { panic("two loose halves of one break can always be joined") }
   @bring_into_play(parent(a), middle)
