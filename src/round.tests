@@ -393,6 +393,14 @@ test "however breaks end, a new piece starts where its cells were, and no wall h
   index: LevelIndex,
   seed: u32,
 ) {
+  expect_well_placed(index, seed)
+}
+
+test "a piece that has lost all but its top is in the air, and a leap reaches it by a wall" {
+  expect_well_placed(4, 1_003_629)
+}
+
+fn expect_well_placed(index: LevelIndex, seed: u32) {
   var round = round_of(index, seed), rng = random.new(seed)
   for broken in reverse 0..round.level.break_count {
     round.clock = broken * round.level.beat_ticks
@@ -407,6 +415,11 @@ test "however breaks end, a new piece starts where its cells were, and no wall h
       var pinned = copy round
       for other in pinned.loose_pieces() { pinned.strays[other].drift = 0 }
       pinned.pin_to_wall(broken, wall)
+      if pinned.pixels(broken, pinned.pose(broken)).all(pixel => pixel.y < room.floor_y - 11) {
+        pinned.cat.leap()
+        for _ in 0..2 { pinned.cat.tick() }
+      }
+
       expect pinned.target() == broken and 3.0 <= pinned.seen_middle(broken).x <= 77.0
     }
   }
