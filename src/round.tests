@@ -448,12 +448,10 @@ test "whatever the cat does, each cell is in one piece, and no break outlasts it
   index: LevelIndex,
   seed: u32,
 ) {
-  var round = round_of(index, seed), rng = random.new(seed)
-  while not round.is_over() {
-    // A run of one move takes the cat around the room, where single ones would cancel out.
-    move = [Move.dart(:left), Move.dart(:right), Move.leap][rng.below(3)]
-    for _ in 0..rng.between(1, 30) {
-      round.play(if rng.chance(0.3) { Move.pat } else { move })
+  var round = round_of(index, seed)
+  for moves in player.mashed_keys(seed).chunks(15) {
+    for move in moves {
+      round.play(move)
       round.tick()
       for broken, fate in round.repair.fates {
         expect fate is not :broken or round.time() > F64(broken)
@@ -469,4 +467,6 @@ test "whatever the cat does, each cell is in one piece, and no break outlasts it
 
     expect cells.sorted() == List.filled_by(round.accident.cells.size, cell => Size(cell))
   }
+
+  expect round.is_over()
 }
