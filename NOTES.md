@@ -5,7 +5,13 @@
   "settled" first, and also that missed shards are left as holes. So a missed break counts as settled
   here: one of its two pieces is lost, and the other goes on to the larger break without it.
 - **Is a graze a meeting?** SPEC.md doesn't say how closely pieces must "meet". Any touch on the screen
-  counts here, so a piece that's one pat off course still joins about four times in ten.
+  counts here, so a piece that's one pat off course still joins three or four times in ten.
+- **May a larger break mend by luck?** Once the smaller ones are mended, about one accident in 45 has
+  a break whose pieces touch with no pat, and they join. The alternative is to replace those accidents
+  too, or to join only pieces that need the same pats.
+- **Should a pat spare a piece that's on course?** A pat that's meant for a piece just out of reach
+  knocks off one that's in reach, as the test player finds in one round in 55. The alternative is that
+  a piece with a ✓ ignores pats, but then holding Space down would cost nothing.
 - **What is a human pace?** Rule 7 takes it to be five keys a second, a quarter of a second behind
   the screen, with a retry allowed.
 
@@ -23,11 +29,15 @@
   In a tie, it's the one that broke into fewer shards, or either if those are equal too.
 - Matching pieces join wherever they touch, even early, off course or by a lucky ricochet. They touch
   when two of their pixels overlap or share a side. A corner isn't enough.
-- No break mends itself. An accident in which one would is replaced before it's shown.
+- Nothing joins if the cat does nothing. An accident in which it would is replaced before it's shown.
+- After a join or a miss, the new piece starts where its cells were, and slides to a nudge of its own.
+  If it has holes, its tag and the walls go by the middle of what's left.
 - A pat counts at once, even if the piece is still sliding when its moment comes. Two pieces that
   need the same pats at their moment join, since they're sliding to the same place.
 - A pat hits one piece. If several are in reach, it goes to one that it helps, and then the nearest.
 - Time runs three times as fast while every piece is on course.
-- Time stands still until the cat's first move, and while the window is too small. A move ends a pause.
+- Time stands still at the start and in a pause, until a move or Enter, and while the window is too small.
+- Letter keys work in lower case only.
+- On a terminal with no color, pieces are solid, and holes and courses have no outlines.
 - Any score leads on to the next vase. A retry replaces that vase's score, and nothing is saved.
 - The picture grows in whole steps, so it doubles at 160 by 45.

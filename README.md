@@ -33,23 +33,29 @@ Of the vase, in src/repair.stet, which is the only code that can move a cell bet
 - The score is 100% exactly when there are no holes.
 
 Of a round, whatever keys you press, in src/round.stet and src/referee.stet:
+- Each tick takes time back, by three steps at most, until the round is over.
 - No break is still open once its moment has come.
 - What's joined stays joined, and what's lost stays lost.
 - A piece is never lost while it's on course, or before its moment.
-- Only a pat changes how many pats a piece needs.
+- Only a pat changes how many pats a piece needs, and only for the piece that it hits. If it's
+  toward that piece's course, the piece needs one fewer.
+- A key never moves a piece before the next tick.
 - Each time that two matching pieces are judged, they join exactly if they're found to touch, or if
   it's their moment and they need the same pats. So a pat counts while its piece is still sliding.
 
 The proofs count ticks and pats, and stop short of positions and the screen. That two patches of
 pixels touch just when they overlap or share a side is proved. Where the pixels are, the shortcut
 that skips pairs which are far apart, and that pieces are judged at each instant before their moment
-are only tested. So are which piece a pat hits, and that time moves on at all.
+are only tested. So are which piece a pat hits, if any, and that the game keeps ticking.
 
 ## What's only tested
 - **Meeting.** At each tick of generated rounds, pieces join just when their pixels meet, and a real
   pat in the last ticks saves a piece.
 - **What you see.** Screens of 80 by 24 are read back, and their pieces, tags, cat and timeline are
-  compared with the round. The closing film, the score and the tally show just the missed shards.
+  compared with the round. The closing film, the score and the tally show just the missed shards,
+  with color or without.
+- **Pieces with holes.** After any mix of joins and misses, a new piece starts where its cells were,
+  and the cat can reach it by a wall.
 - **A human pace.** The player in src/human.tests sees only the screen, reacts a quarter of a second
   late and presses five keys a second. It makes 40 fixed accidents' vases whole at the first try, and
   generated ones with one retry at most. Nothing proves that of every accident.

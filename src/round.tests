@@ -82,6 +82,12 @@ test "pieces that meet by a lucky ricochet join, so such an accident isn't playe
   expect round.repair.fates[3] is :merged and round.repair.fates[4] is :merged
 }
 
+test "once the cat has mended one break, the next may join by luck" {
+  var round = round_of(0, 23)
+  round.play_neglecting([1, 2])
+  expect round.repair.percent_saved() == 100
+}
+
 test "time hurries only while every piece is on course" {
   var round = round_of(0, 1)
   start = round.clock
