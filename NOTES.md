@@ -1,40 +1,29 @@
 # Notes
 
-## Open questions
-- **Does a missed break spoil the larger ones above it?** SPEC.md says that smaller breaks must be
-  "settled" first, and also that missed shards are left as holes. So a missed break counts as settled
-  here: one of its two pieces is lost, and the other goes on to the larger break without it.
-- **Is a graze a meeting?** SPEC.md doesn't say how closely pieces must "meet". Any touch on the screen
-  counts here, so a piece that's one pat off course still joins three or four times in ten.
-- **May a larger break mend by luck?** Once the smaller ones are mended, about one accident in 45 has
-  a break whose pieces touch with no pat, and they join. The alternative is to replace those accidents
-  too, or to join only pieces that need the same pats.
-- **Should a pat spare a piece that's on course?** A pat that's meant for a piece just out of reach
-  knocks off one that's in reach, as the test player finds in one round in 55. The alternative is that
-  a piece with a ✓ ignores pats, but then holding Space down would cost nothing.
-- **What is a human pace?** Rule 7 takes it to be five keys a second, a quarter of a second behind
-  the screen, with a retry allowed.
-
 ## Rules that must always hold
 1. Every cell of the vase belongs to exactly one piece, from the first moment to the last.
 2. Two pieces join only if they came from the same break.
-3. Smaller breaks are settled before the larger one that produced them.
+3. Smaller breaks are settled before the larger one that produced them. A missed break is settled:
+   one of its two pieces is lost, and the other goes on to the larger break without it.
 4. Matching pieces that meet in time join. Once their moment has passed, they never do.
-5. A piece that I've put back on course is never lost.
+5. A piece is never lost while it's on course, though the larger piece that it joins may be.
 6. The holes in the vase are exactly the shards that I missed.
-7. Every vase can be made whole at a human pace, and none becomes whole by itself.
+7. Every vase can be made whole at a human pace, and none becomes whole by itself. A human pace is five
+   keys a second, a quarter of a second behind the screen, with a retry allowed.
 
 ## Other rules
 - When a break is missed, the piece that's further off course is lost, with all that had joined it.
   In a tie, it's the one that broke into fewer shards, or either if those are equal too.
 - Matching pieces join wherever they touch, even early, off course or by a lucky ricochet. They touch
-  when two of their pixels overlap or share a side. A corner isn't enough.
+  when two of their pixels overlap or share a side. A corner isn't enough, but a graze is a meeting.
 - Nothing joins if the cat does nothing. An accident in which it would is replaced before it's shown.
+  Once the smaller breaks are mended, a larger one may mend by luck.
 - After a join or a miss, the new piece starts where its cells were, and slides to a nudge of its own.
   If it has holes, its tag and the walls go by the middle of what's left.
 - A pat counts at once, even if the piece is still sliding when its moment comes. Two pieces that
   need the same pats at their moment join, since they're sliding to the same place.
 - A pat hits one piece. If several are in reach, it goes to one that it helps, and then the nearest.
+- A pat can knock a piece off its course. The paw reaches only what's near it, and a hole can't be patted.
 - Time runs three times as fast while every piece is on course.
 - Time stands still at the start and in a pause, until a move or Enter, and while the window is too small.
 - Letter keys work in lower case only.
