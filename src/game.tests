@@ -111,3 +111,42 @@ test "a person can mend the accidents in which a pat easily hits the wrong piece
   (seed, late_ticks) = each((1049, 0), (1084, 0), (1285, 0), (6509, 2))
   expect percent_by_hand(3, u32(seed), late_ticks) == 100
 }
+
+// Mashes keys through a whole game. For each vase, this gives the tick at which each break was
+// settled, with + for a join or else the piece that was lost, and then the score.
+fn mashed_history(seed: u32) -> List<Text> {
+  var game = Game.new(seed), history = List<Text>()
+  for _ in levels {
+    while game.phase is not :ready { game.go_on() }
+    var line = ""
+    for ticks, move in player.mashed_keys(seed) {
+      settled = game.round.outcomes.size
+      game.play(move)
+      game.tick()
+      for outcome in game.round.outcomes[settled..] {
+        line.add(if outcome.lost is some(piece) { "{ticks}-{piece} " } else { "{ticks}+ " })
+      }
+    }
+
+    history.push("{line}{game.round.repair.percent_saved()}%")
+  }
+
+  history
+}
+
+test "a seed and its moves give the accidents, joins and scores that they always have" {
+  expect mashed_history(3) == [
+    "35+ 747-1 29%",
+    "509-6 659-4 809-2 26%",
+    "470+ 615-5 755-3 895-2 18%",
+    "441-10 563+ 701-5 831-3 944+ 33%",
+    "401+ 483+ 517+ 527-11 745+ 1007-4 1008+ 62%",
+  ]
+  expect mashed_history(7) == [
+    "255+ 380+ 100%",
+    "509-5 659-4 746+ 48%",
+    "253+ 392+ 755-4 895-2 39%",
+    "263+ 489+ 701-5 703+ 961-1 15%",
+    "407-13 506+ 647-10 683+ 767-7 950+ 1127-2 24%",
+  ]
+}
