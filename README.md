@@ -39,6 +39,9 @@ Of a round, whatever keys you press, in src/round.stet and src/referee.stet:
 - A piece is never lost while it's on course, or before its moment.
 - Only a pat changes how many pats a piece needs, and only for the piece that it hits. If it's
   toward that piece's course, the piece needs one fewer.
+- A pat hits only a loose piece with a cell in the paw's reach, and a hole isn't a cell. If there's
+  such a piece, on course or not, it hits one. The paw reaches from a pixel below the cat's feet to
+  11 above them, at most.
 - A key never moves a piece before the next tick.
 - Each time that two matching pieces are judged, they join exactly if they're found to touch, or if
   it's their moment and they need the same pats. So a pat counts while its piece is still sliding.
@@ -46,7 +49,8 @@ Of a round, whatever keys you press, in src/round.stet and src/referee.stet:
 The proofs count ticks and pats, and stop short of positions and the screen. That two patches of
 pixels touch just when they overlap or share a side is proved. Where the pixels are, the shortcut
 that skips pairs which are far apart, and that pieces are judged at each instant before their moment
-are only tested. So are which piece a pat hits, if any, and that the game keeps ticking.
+are only tested. So are the rest of the paw's reach, which of several pieces a pat picks, and that
+the game keeps ticking.
 
 ## What's only tested
 - **Meeting.** At each tick of generated rounds, pieces join just when their pixels meet, and a real

@@ -65,5 +65,8 @@ pub fn Cat.feet_y(self) -> Int {
 pub fn Cat.paw_x(self) -> F64 { @x + F64(@facing.sign * paw_ahead) }
 
 pub fn Cat.can_reach(self, x: Int, y: Int) -> Bool {
+  // The paw goes from just below the cat's feet to just above its ears, however high it leaps.
+  claim if result { @feet_y() - 11 <= y <= @feet_y() + 1 }
+
   (F64(x) - @paw_x()).abs() <= F64(paw_reach) and (y - (@feet_y() - paw_above)).abs() <= paw_reach
 }

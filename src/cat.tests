@@ -29,6 +29,17 @@ test "the paw reaches ahead and not behind" {
   expect cat.can_reach(39, room.floor_y - 1) and not cat.can_reach(38, room.floor_y - 1)
 }
 
+test "all through a leap, the paw reaches a square of 13 pixels that rises with the cat" {
+  var cat = Cat.new(40.0)
+  cat.leap()
+  cat.wait(each(0..=leap_ticks))
+  for x in 0..room.width {
+    for y in 0..room.height {
+      expect cat.can_reach(x, y) == (39 <= x <= 51 and -1 <= cat.feet_y() - y <= 11)
+    }
+  }
+}
+
 test "a leap reaches high, and can't be repeated in the air" {
   var cat = Cat.new(40.0)
   expect not cat.can_reach(45, 12)

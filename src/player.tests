@@ -2,7 +2,19 @@
 // it doesn't show what a person can do. human.tests has a player that does.
 import random
 import ./cat { Side }
+import ./game { Game }
+import ./level { LevelIndex }
 import ./round { Move, Round }
+
+// Sits through the earlier vases, and stops before this one's first move.
+pub fn ready_game(index: LevelIndex, seed: u32) -> Game {
+  var playing = Game.new(seed)
+  while playing.level_index < index or playing.phase is not :ready {
+    if playing.phase is :rewinding { playing.tick() } else { playing.go_on() }
+  }
+
+  playing
+}
 
 // Goes for the most urgent piece that's off course, gets behind it and pats it.
 pub fn next_move(playing: Round) -> Move? {

@@ -239,13 +239,28 @@ fn Round.pat(edit self) {
 // Returns the piece that a pat would hit. In a crowd, that's the one that the player most likely
 // means: one that it would help, and then the nearest.
 pub fn Round.target(self) -> Piece? {
+  // A pat hits only what's under the paw, and never misses all of that, on course or not.
+  claim if result is some(hit) { @is_under_paw(hit) }
+  claim if result is none {
+    every piece in 0..@strays.size { not @is_under_paw(piece) }
+  }
+
   in_reach = @loose_pieces().filter(piece => piece != whole_vase and @is_in_reach(piece))
   in_reach.min_by(piece => {
     (not @would_help(piece), (@middle(piece, @pose(piece)).x - @cat.paw_x()).abs())
   })
 }
 
+spec fn Round.is_under_paw(self, piece: Piece) -> Bool {
+  piece != whole_vase and @repair.fates[piece] is :loose and @is_in_reach(piece)
+}
+
 fn Round.is_in_reach(self, piece: Piece) -> Bool {
+  // A hole can't be patted.
+  claim result == any pixel in @accident.shapes[piece].placed(@pose(piece)) {
+    @repair.owners[pixel.cell] == piece and @cat.can_reach(pixel.x, pixel.y)
+  }
+
   @pixels(piece, @pose(piece)).any(pixel => @cat.can_reach(pixel.x, pixel.y))
 }
 

@@ -337,6 +337,39 @@ test "a pat misses a piece that's overhead" {
   expect round.drifts() == round_of(0, 1).drifts()
 }
 
+fn round_in_game(index: LevelIndex, seed: u32) -> Round { player.ready_game(index, seed).round }
+
+test "a pat can knock a piece off its course" {
+  var round = round_in_game(0, 3)
+  for drift in [-1, 0, 1] {
+    round.play(:pat)
+    expect round.drift(3) == drift
+    for _ in 0..6 { round.tick() }
+  }
+}
+
+test "at the top of a leap, a pat misses a piece that's on the floor" {
+  var round = round_in_game(0, 3)
+  expect round.target() == 3
+  round.play(:leap)
+  for _ in 0..13 { round.tick() }
+  round.play(:pat)
+  expect round.target() is none and round.drifts() == round_in_game(0, 3).drifts()
+}
+
+test "a hole can't be patted" {
+  var round = round_of(3, 12)
+  while not round.repair.is_loose(1) { round.tick() }
+  round.cat = Cat.new(20.0)
+  intact = round.accident.shapes[1].placed(round.pose(1))
+  expect intact.any(pixel => round.cat.can_reach(pixel.x, pixel.y))
+  expect round.drift(1) == -2 and (round.seen_middle(1).x - 40.0).abs() <= 2.0
+
+  before = round.drifts()
+  round.play(:pat)
+  expect round.target() is none and round.drifts() == before
+}
+
 test "in a crowd, a pat goes to the piece that it helps" {
   var round = round_of(0, 1)
   round.put_together(2, 3, round.pose(2).at.x)
