@@ -62,7 +62,10 @@ pub fn Sight.blocks(self) -> List<Spot> {
 }
 
 // A piece's label, and its middle. `pats` counts its arrows, and is negative if they point left.
-pub data Tag { letter: Char, pats: Int, at: Spot }
+// `text` is all of it, with any marks.
+pub data Tag { letter: Char, pats: Int, at: Spot, text: Text }
+
+pub fn Tag.is_marked(self) -> Bool { @text[0] is '[' | '!' }
 
 pub fn Sight.tags(self) -> List<Tag> {
   var tags = List<Tag>()
@@ -72,8 +75,16 @@ pub fn Sight.tags(self) -> List<Tag> {
       var start = column, end = column + 1
       while glyphs.get(start - 1) == '<' { start -= 1 }
       while glyphs.get(end) is some('>' | '✓') { end += 1 }
+      if end - start == 1 { continue }  // It's one of a card's letters.
+
       pats = glyphs[start..end].count(glyph => glyph == '>') - (column - start)
-      tags.push(Tag { letter, pats, at: Spot { x: (start + end) / 2, y: 2 * row } })
+      if (glyphs.get(start - 1), glyphs.get(end)) is (some('['), some(']'))
+          | (some('!'), some('!')) {
+        (start, end) = (start - 1, end + 1)
+      }
+
+      text = glyphs[start..end].map(glyph => "{glyph}").join("")
+      tags.push(Tag { letter, pats, at: Spot { x: (start + end) / 2, y: 2 * row }, text })
     }
   }
 

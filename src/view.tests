@@ -1,7 +1,10 @@
 // A Session runs the view with no terminal.
+import ./level { LevelIndex }
+import ./player
 import ./room
+import ./sight { Sight }
 
-type Screen { session: ui.Session, playing: Game }
+type Screen { session: ui.Session, playing: Game, has_color: Bool = true }
 
 // Starts with time running backward in the first round.
 fn Screen.new(size: (Int, Int) = (80, 24)) -> Screen {
@@ -11,8 +14,24 @@ fn Screen.new(size: (Int, Int) = (80, 24)) -> Screen {
   screen
 }
 
-fn Screen.text(edit self) -> Text {
-  @session.render((edit provider) => with ui.View = edit provider { show(edit @playing) }).text()
+// Starts before the first move of a round.
+fn Screen.ready(index: LevelIndex, seed: u32) -> Screen {
+  var screen = Screen { session: ui.Session.new((80, 24)), playing: player.ready_game(index, seed) }
+  _ = screen.text()
+  screen
+}
+
+fn Screen.frame(edit self) -> Frame {
+  @session.render((edit provider) => with ui.View = edit provider {
+    show(edit @playing, @has_color)
+  })
+}
+
+fn Screen.text(edit self) -> Text { @frame().text() }
+
+// Returns the tags from left to right.
+fn Screen.tags(edit self) -> Text {
+  Sight.new(@frame()).tags().sorted_by(tag => tag.at.x).map(tag => tag.text).join(" ")
 }
 
 fn Screen.press(edit self, keys: Str) {
@@ -94,4 +113,33 @@ test "a second is thirty ticks, however many keys are pressed" {
 
 test "a screen of any size can be drawn" (columns: u8, rows: u8) {
   _ = Screen.new((Int(columns), Int(rows)))
+}
+
+test "a tag's marks say whether Space would help its piece, also in a pause or with no color" {
+  var screen = Screen { ..Screen.ready(0, seed: 3), has_color: each(true, false) }
+  expect screen.tags() == "B> [A>>] <<A"
+  for middle in ["[A>]", "!A✓!", "!<A!"] {
+    screen.press(" ")
+    screen.wait(6)
+    expect screen.tags() == "B> {middle} <<A"
+    screen.press("p")
+    expect screen.playing.phase is :paused and screen.tags() == "B> {middle} <<A"
+  }
+}
+
+test "Space changes the marked tag, and none if none is marked" {
+  (seed, before, after) = each((7, "B> A>> <<A", "B> A>> <<A"), (2, "A> !<A! <<B", "A> !<<A! <<B"))
+  var screen = Screen.ready(0, u32(seed))
+  expect screen.tags() == before
+  screen.press(" ")
+  expect screen.tags() == after
+}
+
+test "at the top of a leap, no tag on the floor is marked" {
+  var screen = Screen.ready(0, seed: 3)
+  screen.press("w")
+  screen.wait(13)
+  expect screen.tags() == "B> A>> <<A"
+  screen.press(" ")
+  expect screen.tags() == "B> A>> <<A"
 }
