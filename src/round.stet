@@ -206,6 +206,11 @@ pub fn Round.play(edit self, move: Move) {
     if was * sign < 0 { @strays[hit].drift == was + sign }
   }
 
+  // It leaves that piece needing one pat fewer exactly when the screen is told that it would help.
+  claim if move is :pat and (old self).target() is some(hit) {
+    (old self).would_help(hit) == (@strays[hit].drift.abs() == (old @strays)[hit].drift.abs() - 1)
+  }
+
   // Pieces move only in a tick, where they're judged, so no screen shows a touch that's overlooked.
   claim identical(@accident, old @accident)
   claim every piece, was in old @strays { identical(@strays[piece].offset, was.offset) }

@@ -1,7 +1,8 @@
 import ./level { LevelIndex, levels }
 import ./player
 import ./repair { Fate }
-import ./sight
+import ./scene
+import ./sight { Sight, Tag }
 
 fn round_of(index: LevelIndex, seed: u32) -> Round {
   var rng = random.new(seed)
@@ -357,6 +358,39 @@ test "at the top of a leap, a pat misses a piece that's on the floor" {
   expect round.target() is none and round.drifts() == round_in_game(0, 3).drifts()
 }
 
+fn Round.marked_tags(self) -> List<Tag> {
+  Sight.of(scene.backward(self)).tags().filter(tag => tag.is_marked())
+}
+
+test "a pat hits just the piece whose tag is marked, and helps just if it's in square brackets" (
+  index: LevelIndex,
+  seed: u32,
+) {
+  var round = round_of(index, seed)
+  for ticks, move in player.mashed_keys(seed) {
+    if round.is_over() { return }
+    if ticks % 11 == 0 { expect_true_marks(round) }
+    round.play(move)
+    round.tick()
+  }
+}
+
+// The piece that's hit is the one that hops, since a wall may keep it from going any further.
+fn expect_true_marks(round: Round) {
+  var patted = copy round
+  patted.play(:pat)
+  hit = round.loose_pieces().filter(piece => patted.strays[piece] != round.strays[piece])
+  marked = round.marked_tags()
+  expect marked.size == hit.size <= 1
+  for piece in hit {
+    tag = marked[0]
+    expect tag.letter == scene.badge(parent(piece), round.level.break_count).0
+    expect tag.pats == -round.drift(piece)
+    expect (F64(tag.at.x) - round.seen_middle(piece).x).abs() <= F64(tag.text.char_count())
+    expect tag.text.starts_with("[") == (patted.drift(piece).abs() == tag.pats.abs() - 1)
+  }
+}
+
 test "a hole can't be patted" {
   var round = round_of(3, 12)
   while not round.repair.is_loose(1) { round.tick() }
@@ -364,6 +398,7 @@ test "a hole can't be patted" {
   intact = round.accident.shapes[1].placed(round.pose(1))
   expect intact.any(pixel => round.cat.can_reach(pixel.x, pixel.y))
   expect round.drift(1) == -2 and (round.seen_middle(1).x - 40.0).abs() <= 2.0
+  expect round.marked_tags().is_empty()
 
   before = round.drifts()
   round.play(:pat)

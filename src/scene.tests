@@ -28,9 +28,7 @@ test "a piece with holes has its tag over what's left of it" {
   var playing = Round.new(levels[3], edit rng)
   while not playing.repair.is_loose(1) { playing.tick() }
   pixels = playing.pixels(1, playing.pose(1))
-  var screen = tui.Frame.new((80, 24))
-  screen.put_frame(0, 2, backward(playing).to_frame(1))
-  expect Sight.new(screen).tags().any(label => {
+  expect Sight.of(backward(playing)).tags().any(label => {
     label.letter == 'E' and pixels.any(pixel => pixel.x == label.at.x)
   })
 }

@@ -2,6 +2,7 @@
 import vectors { vec2 }
 import extra/tui { Color, Frame, Style }
 import ./cat { Side }
+import ./picture { Picture }
 import ./room { Point }
 import ./shape { Pixel }
 import ./vase { Rgb, Vase }
@@ -32,6 +33,13 @@ pub fn Sight.new(screen: Frame) -> Sight {
   }
 
   Sight { figures, rows }
+}
+
+// Reads the room alone, with no card over it.
+pub fn Sight.of(room_picture: Picture) -> Sight {
+  var screen = Frame.new((80, 24))
+  screen.put_frame(0, first_row, room_picture.to_frame(1))
+  Sight.new(screen)
 }
 
 // Under a ▀, a figure can't be told from the backdrop, so that pixel is kept in either case.
