@@ -23,6 +23,8 @@
 - A pat counts at once, even if the piece is still sliding when its moment comes. Two pieces that
   need the same pats at their moment join, since they're sliding to the same place.
 - A pat hits one piece. If several are in reach, it goes to one that it helps, and then the nearest.
+- Space hits exactly the piece whose tag is marked, and nothing if none is. Marks show before the first
+  move, in play and in a pause, with color or without.
 - A pat can knock a piece off its course. The paw reaches only what's near it, and a hole can't be patted.
 - Time runs three times as fast while every piece is on course.
 - Time stands still at the start and in a pause, until a move or Enter, and while the window is too small.

@@ -269,7 +269,8 @@ fn Round.is_in_reach(self, piece: Piece) -> Bool {
   @pixels(piece, @pose(piece)).any(pixel => @cat.can_reach(pixel.x, pixel.y))
 }
 
-fn Round.would_help(self, piece: Piece) -> Bool { @drift(piece) * @cat.facing.sign < 0 }
+// Returns whether a pat from the cat would bring a piece nearer its course.
+pub fn Round.would_help(self, piece: Piece) -> Bool { @drift(piece) * @cat.facing.sign < 0 }
 
 pub fn Round.tick(edit self) {
   // Time runs backward until the round is over, and never at more than three times the speed.

@@ -90,10 +90,13 @@ pub fn backward(playing: Round) -> Picture {
     }
   }
 
+  target = playing.target()
   for piece in playing.loose_pieces() {
     pixels = playing.pixels(piece, playing.pose(piece))
     draw_piece(edit picture, pixels, playing.accident.cells)
-    if piece != whole_vase { tag(edit picture, playing, piece, pixels) }
+    if piece != whole_vase {
+      tag(edit picture, playing, piece, pixels, is_target: target == piece)
+    }
   }
 
   player = playing.cat
@@ -144,7 +147,7 @@ fn draw_outline(edit picture: Picture, pixels: [Pixel], color: Rgb) {
 }
 
 // Labels a piece with its break's letter, and an arrow for each pat that it needs.
-fn tag(edit picture: Picture, playing: Round, piece: Piece, pixels: [Pixel]) {
+fn tag(edit picture: Picture, playing: Round, piece: Piece, pixels: [Pixel], is_target: Bool) {
   (letter, color) = badge(parent(piece), playing.level.break_count)
   drift = playing.drift(piece)
   style = if drift == 0 {
@@ -155,7 +158,15 @@ fn tag(edit picture: Picture, playing: Round, piece: Piece, pixels: [Pixel]) {
 
   top = pixels.map(pixel => pixel.y).min() else panic("a piece has at least one shard")
   middle = playing.middle(piece, playing.pose(piece))
-  picture.label(nearest(middle.x), top - 2, tag_text(letter, drift), style)
+  (open, close) = marks(is_target, playing.would_help(piece))
+  picture.label(nearest(middle.x), top - 2, "{open}{tag_text(letter, drift)}{close}", style)
+}
+
+// What goes around a tag, to say that a pat would hit its piece now.
+table marks(is_target: Bool, would_help: Bool) -> (Str, Str) {
+  true  | true  => ("[", "]")
+  true  | false => ("!", "!")
+  false | _     => ("", "")
 }
 
 fn tag_text(letter: Char, drift: Int) -> Text {

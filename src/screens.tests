@@ -120,7 +120,7 @@ fn expected_pieces(played: Round) -> Map<Spot, Rgb> {
 fn is_hidden(spot: Spot, seen: Sight, played: Round) -> Bool {
   if not (0 <= spot.x < room.width and 0 <= spot.y < room.height) { return true }
   glyph = seen.rows[spot.y / 2].get(spot.x) else ' '
-  if glyph is 'A'..='G' | '<' | '>' | '✓' { return true }
+  if glyph is 'A'..='G' | '<' | '>' | '✓' | '[' | ']' | '!' { return true }
   if seen.figures.get(spot) is some(0xfff2a8 | 0xff6b6b) { return true }
   (F64(spot.x) - played.cat.x).abs() <= 10.5 and 1 <= played.cat.feet_y() - spot.y <= 9
 }
