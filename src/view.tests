@@ -143,3 +143,22 @@ test "at the top of a leap, no tag on the floor is marked" {
   screen.press(" ")
   expect screen.tags() == "B> A>> <<A"
 }
+
+test "with Caps Lock on, the cat still darts and leaps" {
+  (key, x) = each(("D", 46.0), ("A", 38.5))
+  var screen = Screen.ready(0, seed: 3)
+  screen.press("{key}W")
+  screen.wait(5)
+  expect screen.playing.round.cat.x == x and screen.playing.round.cat.feet_y() < room.floor_y
+}
+
+test "with Caps Lock on, P pauses, R starts again and Q quits" {
+  var screen = Screen.ready(0, seed: 3)
+  screen.press("\rP")
+  expect screen.text().lines()[0].ends_with("PAUSED")
+  screen.press("R")
+  expect screen.playing.phase is :ready
+  screen.session.resize(each((80, 24), (40, 10)))
+  screen.press("Q")
+  expect screen.session.has_quit()
+}
