@@ -162,3 +162,38 @@ test "with Caps Lock on, P pauses, R starts again and Q quits" {
   screen.press("Q")
   expect screen.session.has_quit()
 }
+
+// Returns one game at each of its screens in turn.
+fn every_phase() -> List<Game> {
+  var playing = Game.new(3), games: List<Game> = [playing]
+  while playing.phase is not :tally {
+    if playing.phase is :rewinding {
+      playing.toggle_pause()
+    } else if playing.phase is :paused {
+      playing.go_on()
+      while playing.phase is :rewinding { playing.tick() }
+    } else {
+      playing.go_on()
+    }
+
+    if playing.level_index == 0 or playing.phase is :tally { games.push(playing) }
+  }
+
+  games
+}
+
+test "on every screen, each capital does just what its small letter does" {
+  size = each((80, 24), (40, 10))
+  games = every_phase()
+  expect games.size == 8
+  for playing in games {
+    for letter in "abcdefghijklmnopqrstuvwxyz".chars {
+      var small = Screen { session: ui.Session.new(size), playing }
+      var capital = Screen { session: ui.Session.new(size), playing }
+      small.press("{letter}")
+      capital.press("{letter}".upper_ascii())
+      expect capital.session.has_quit() == small.session.has_quit()
+      expect capital.playing == small.playing
+    }
+  }
+}
