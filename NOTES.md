@@ -28,7 +28,7 @@
 - A pat can knock a piece off its course. The paw reaches only what's near it, and a hole can't be patted.
 - Time runs three times as fast while every piece is on course.
 - Time stands still at the start and in a pause, until a move or Enter, and while the window is too small.
-- Letter keys work in lower case only.
+- A capital does just what its small letter does, on every screen.
 - On a terminal with no color, pieces are solid, and holes and courses have no outlines.
 - Any score leads on to the next vase. A retry replaces that vase's score, and nothing is saved.
 - The picture grows in whole steps, so it doubles at 160 by 45.

@@ -18,22 +18,27 @@ const move_keys: List<(Key, Move)> = [
 ]
 
 pub fn show(edit playing: Game, has_color: Bool = true) {
-  if ui.is_pressed(:char('q')) { ui.quit() }
+  if is_pressed(:char('q')) { ui.quit() }
   ui.with_size((columns, rows) => {
     // Time stands still while the room can't be seen.
     scale = screens.largest_scale(columns, rows)
       else return ui.text("Make the window at least 80 by 24, or press q to quit.")
 
     for (key, move) in move_keys {
-      if ui.is_pressed(key) { playing.play(move) }
+      if is_pressed(key) { playing.play(move) }
     }
 
-    if ui.is_pressed(:enter) { playing.go_on() }
-    if ui.is_pressed(:char('p')) { playing.toggle_pause() }
-    if ui.is_pressed(:char('r')) { playing.retry() }
+    if is_pressed(:enter) { playing.go_on() }
+    if is_pressed(:char('p')) { playing.toggle_pause() }
+    if is_pressed(:char('r')) { playing.retry() }
     if playing.is_moving() and ui.every("tick", tick) { playing.tick() }
     ui.canvas((edit frame) => put_centered(edit frame, screens.draw(playing, scale, has_color)))
   })
+}
+
+// A capital counts as its small letter, since Caps Lock may be on.
+fn is_pressed(key: Key) -> Bool {
+  ui.is_pressed(key) or (key is :char(letter) and ui.is_pressed(:char(letter.upper_ascii())))
 }
 
 fn put_centered(edit frame: Frame, inner: Frame) {
