@@ -197,3 +197,28 @@ test "on every screen, each capital does just what its small letter does" {
     }
   }
 }
+
+fn Screen.run_watching_eyes(edit self, key: Str) {
+  for _ in 0..60 {
+    @press(key)
+    @wait(1)
+    expect Sight.new(@frame()).eyes().size == 2
+  }
+}
+
+test "both eyes show all the way to each wall, and the cat gets behind a piece there" {
+  var screen = Screen.ready(0, seed: 3)
+  screen.run_watching_eyes("d")
+  screen.press("a")
+  screen.wait(6)
+  expect screen.tags() == "B> A>> [<<A]"
+  screen.press(" ")
+  expect screen.tags() == "B> A>> [<A]"
+  screen.run_watching_eyes("a")
+  expect screen.playing.round.cat.x == 2.0
+}
+
+test "no tag hides an eye at the start of the last vase" {
+  var screen = Screen.ready(4, seed: 3)
+  expect Sight.new(screen.frame()).eyes().size == 2
+}
