@@ -102,7 +102,24 @@ pub fn Sight.tags(self) -> List<Tag> {
 // Returns the pixels of the cat's coat.
 pub fn Sight.fur(self) -> List<Spot> { @spots_of([0xf5a142, 0xc26f24, 0xfff1dc]) }
 
-pub fn Sight.eyes(self) -> List<Spot> { @spots_of([0x1c3b1e]) }
+const eye_green: Rgb = 0x1c3b1e
+
+pub fn Sight.eyes(self) -> List<Spot> { @spots_of([eye_green]) }
+
+// Counts the half cells that show an eye, on a screen of any size.
+pub fn eye_area(screen: Frame) -> Int {
+  var area = 0
+  for runs in screen.runs() {
+    for run in runs {
+      for glyph in run.text.chars {
+        (upper, lower) = halves_of(glyph, run.style)
+        area += [upper, lower].count(color => color == eye_green)
+      }
+    }
+  }
+
+  area
+}
 
 pub fn Sight.spots_of(self, colors: [Rgb]) -> List<Spot> {
   @figures.filter_map((spot, color) => if colors.has(color) { spot } else { none })
