@@ -26,6 +26,9 @@
 - Space hits exactly the piece whose tag is marked, and nothing if none is. Marks show before the first
   move, in play and in a pause, with color or without.
 - A pat can knock a piece off its course. The paw reaches only what's near it, and a hole can't be patted.
+- Both of the cat's eyes show from before the first move until the rewind ends. No tag or spark covers
+  one. Facing a wall, the cat is drawn up to five pixels short of where it is, so that its head shows
+  and it can still get behind a piece there.
 - Time runs three times as fast while every piece is on course.
 - Time stands still at the start and in a pause, until a move or Enter, and while the window is too small.
 - A capital does just what its small letter does, on every screen.

@@ -75,10 +75,14 @@ pub table Stance | drawing: Str {
   swiping        | swiping_drawing
 }
 
-// The column of a drawing that's at the cat's own position.
+// The columns of a drawing that are at the cat's own position, and at the front of its head.
 const cat_middle = 6
+const head_front = 12
 
 pub fn draw_cat(edit picture: Picture, x: Int, feet_y: Int, facing: Side, stance: Stance) {
+  // The cat runs right up to a wall, to get behind pieces, but it's drawn with its head in the
+  // room.
+  front_x = (x + (head_front - cat_middle) * facing.sign).clamp(0, room.width - 1)
   lines = stance.drawing.lines()
   for row, line in lines {
     for column, mark in line.bytes {
@@ -91,7 +95,9 @@ pub fn draw_cat(edit picture: Picture, x: Int, feet_y: Int, facing: Side, stance
         else => continue
       }
 
-      picture.plot(x + (column - cat_middle) * facing.sign, feet_y - lines.size + row, color)
+      (at_x, at_y) = (front_x + (column - head_front) * facing.sign, feet_y - lines.size + row)
+      picture.plot(at_x, at_y, color)
+      if mark == 'e' { picture.keep_in_sight(at_x, at_y) }
     }
   }
 }

@@ -2,6 +2,7 @@
 // second late, and presses at most five keys a second. Don't let it look at a Round.
 import extra/tui { Frame }
 import ./cat { Side }
+import ./room
 import ./round { Move }
 import ./sight { Sight, Spot, Tag }
 import ./vase { Vase }
@@ -16,6 +17,8 @@ const turn_length = 1
 const pat_length = 4
 const farthest_pat = 10
 const highest_pat_y = 29
+const head_length = 6
+const longest_overrun = 5
 
 // The cat is high in the air for this many keys after a leap.
 const keys_per_leap = 3
@@ -56,7 +59,17 @@ type Belief {
 }
 
 fn Belief.take_in(edit self, seen: Sight, design: Vase) {
-  @cat_x = seen.cat_x(@facing)
+  // With its head at a wall, the cat runs on for a little, so the player goes by its own keys
+  // there.
+  shown_x = seen.cat_x(@facing)
+  is_at_wall = not 0 < shown_x + head_length * @facing.sign < room.width - 1
+  overrun = if is_at_wall {
+    ((@cat_x - shown_x) * @facing.sign).clamp(0, longest_overrun)
+  } else {
+    0
+  }
+
+  @cat_x = shown_x + overrun * @facing.sign
   @tags = seen.tags()
   @glaze = seen.glazed(design).keys()
 }

@@ -9,7 +9,7 @@ type Dot { color: Rgb, is_figure: Bool, is_faint: Bool = false }
 
 type Label { x: Int, y: Int, text: Text, style: Style }
 
-pub type Picture { dots: List<Dot>, labels: List<Label> = [] }
+pub type Picture { dots: List<Dot>, labels: List<Label> = [], kept_in_sight: List<(Int, Int)> = [] }
 
 pub fn Picture.new(backdrop: Rgb) -> Picture {
   Picture { dots: List.filled(room.width * room.height, Dot { color: backdrop, is_figure: false }) }
@@ -17,6 +17,7 @@ pub fn Picture.new(backdrop: Rgb) -> Picture {
 
 // Whatever falls outside the picture is left out.
 fn Picture.set(edit self, x: Int, y: Int, dot: Dot) {
+  if @kept_in_sight.has((x, y)) { return }
   if 0 <= x < room.width and 0 <= y < room.height { @dots[y * room.width + x] = dot }
 }
 
@@ -28,6 +29,9 @@ pub fn Picture.plot_faintly(edit self, x: Int, y: Int, color: Rgb) {
   @set(x, y, Dot { color, is_figure: true, is_faint: true })
 }
 
+// No label covers this pixel, and nor does anything that's drawn later.
+pub fn Picture.keep_in_sight(edit self, x: Int, y: Int) { @kept_in_sight.push((x, y)) }
+
 // Colors a rectangle of the backdrop. That has one color to a cell, so use even rows.
 pub fn Picture.wash(edit self, left: Int, top: Int, width: Int, height: Int, color: Rgb) {
   for y in top..top + height {
@@ -35,7 +39,8 @@ pub fn Picture.wash(edit self, left: Int, top: Int, width: Int, height: Int, col
   }
 }
 
-// Adds a block of text that's centered on a pixel. It moves up if it would cover an earlier one.
+// Adds a block of text that's centered on a pixel. It moves up if it would cover an earlier one, or
+// a pixel that's kept in sight.
 pub fn Picture.label(edit self, x: Int, y: Int, text: Str, style: Style) {
   @labels.push(Label { x, y, text, style })
 }
@@ -61,7 +66,7 @@ pub fn Picture.to_frame(self, scale: Size) -> Frame {
     }
   }
 
-  var taken = List<Area>()
+  var taken = @kept_in_sight.map(((x, y)) => Area.of_pixel(x, y, scale))
   for label in @labels {
     var area = label.area_in(frame, scale)
     while area.row > 0 and taken.any(other => other.overlaps(area)) { area.row -= 1 }
@@ -76,6 +81,10 @@ pub fn Picture.to_frame(self, scale: Size) -> Frame {
 }
 
 type Area { column: Int, row: Int, width: Size, height: Size }
+
+fn Area.of_pixel(x: Int, y: Int, scale: Size) -> Area {
+  Area { column: x * scale, row: y * scale / 2, width: scale, height: scale.ceil_div(2) }
+}
 
 fn Area.overlaps(self, other: Area) -> Bool {
   -other.width < other.column - @column < @width and -other.height < other.row - @row < @height

@@ -157,11 +157,16 @@ fn tag_anchor(played: Round, piece: Piece) -> (room.Point, F64) {
   if is_intact { (pose.at, 0.5) } else { (sight.middle_of(pixels), 2.0) }
 }
 
-// A tag or a wall can hide the tail, which leaves the cat's place two pixels in doubt.
+// The cat is drawn where it is, unless its head would then be through the wall that it faces.
 fn expect_cat(seen: Sight, guilty: Cat) {
-  expect (F64(seen.cat_x(guilty.facing)) - guilty.x.round()).abs() <= 2.0
+  x = if guilty.facing is :right { min(guilty.x.round(), 73.0) } else { max(guilty.x.round(), 6.0) }
+  expect F64(seen.cat_x(guilty.facing)) == x
+  for hair in seen.fur() {
+    expect -6.0 <= (F64(hair.x) - x) * F64(guilty.facing.sign) <= 10.0
+  }
+
   for eye in seen.eyes() {
-    expect [3.0, 5.0].has((F64(eye.x) - guilty.x.round()) * F64(guilty.facing.sign))
+    expect [3.0, 5.0].has((F64(eye.x) - x) * F64(guilty.facing.sign))
     expect guilty.feet_y() - eye.y is 6 | 7
   }
 }

@@ -125,13 +125,10 @@ pub fn Sight.spots_of(self, colors: [Rgb]) -> List<Spot> {
   @figures.filter_map((spot, color) => if colors.has(color) { spot } else { none })
 }
 
-// Returns the cat's middle. This goes by its tail, since a swipe makes its other end longer.
+// Returns the cat's middle. This goes by its eyes, since nothing hides those.
 pub fn Sight.cat_x(self, facing: Side) -> Int {
-  tail = @fur().min_by(spot => spot.x * facing.sign) else panic("the cat can't be seen")
-
-  // By a wall, the tail may be out of the picture.
-  if tail.x != 0 and tail.x != room.width - 1 { return tail.x + 6 * facing.sign }
-  tail.x + 4 * facing.sign
+  [one, other] = @eyes() else panic("the cat can't be seen")
+  (one.x + other.x) / 2 - 4 * facing.sign
 }
 
 // Returns where a player would say that a patch of pixels is.
