@@ -238,3 +238,33 @@ test "a stray piece has an outline, and only a missed one turns gray" {
   while playing.round.outcomes.is_empty() { playing.tick() }
   expect not Sight.new(draw(playing, 1)).spots_of([lost_gray]).is_empty()
 }
+
+// The head is five pixels wide and four high, with a gap between the ears.
+fn is_on_head(spot: Spot, seen: Sight) -> Bool {
+  [one, other] = seen.eyes() else panic("the cat can't be seen")
+  (across, down) = ((spot.x - (one.x + other.x) / 2).abs(), spot.y - one.y)
+  (across <= 2 and -1 <= down <= 1) or (across == 2 and down == -2)
+}
+
+test "a shard that starts where the cat is shows in front of its body" {
+  playing = player.ready_game(2, seed: 3)
+  seen = Sight.new(draw(playing, 1))
+  glazed = seen.glazed(:bottle)
+  for pixel in playing.round.pixels(5, playing.round.pose(5)) {
+    spot = Spot { x: pixel.x, y: pixel.y }
+    expect glazed.has(spot) != is_on_head(spot, seen)
+  }
+}
+
+test "with no color, the cat has blank eyes, and an edge against the shard that it stands on" {
+  playing = player.ready_game(0, seed: 3)
+  seen = Sight.new(draw(playing, 1))
+  solid = Sight.new(draw(playing, 1, has_color: false)).blocks()
+  shards = seen.glazed(:jug)
+  for spot, _ in shards { expect solid.has(spot) }
+  for hair in seen.fur() {
+    expect solid.has(hair) != hair.neighbors().any(next => shards.has(next))
+  }
+
+  expect seen.eyes().count(eye => not solid.has(eye)) == 2
+}

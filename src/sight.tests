@@ -13,6 +13,10 @@ const row_count = 21
 
 pub data Spot { x: Int, y: Int }
 
+pub fn Spot.neighbors(self) -> List<Spot> {
+  [(-1, 0), (1, 0), (0, -1), (0, 1)].map(((right, down)) => Spot { x: @x + right, y: @y + down })
+}
+
 // `figures` has the color of each pixel that's drawn with a block, and `rows` has the room's text.
 pub type Sight { pub readonly figures: Map<Spot, Rgb>, pub readonly rows: List<List<Char>> }
 
