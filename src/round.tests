@@ -366,13 +366,7 @@ test "a pat hits just the piece whose tag is marked, and helps just if it's in s
   index: LevelIndex,
   seed: u32,
 ) {
-  var round = round_of(index, seed)
-  for ticks, move in player.mashed_keys(seed) {
-    if round.is_over() { return }
-    if ticks % 11 == 0 { expect_true_marks(round) }
-    round.play(move)
-    round.tick()
-  }
+  player.watch_mashed(index, seed, round => expect_true_marks(round))
 }
 
 // The piece that's hit is the one that hops, since a wall may keep it from going any further.

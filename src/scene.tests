@@ -47,23 +47,10 @@ test "the closing film differs from the opening one only if something was missed
   expect (forward(playing, time) == opening) == does_play
 }
 
-// Mashes keys through a round, and stops to look every few ticks.
-fn watch_mashed(index: LevelIndex, seed: u32, look: fn(Round)) {
-  var rng = random.new(seed)
-  var playing = Round.new(levels[index], edit rng)
-  for ticks, move in player.mashed_keys(seed) {
-    if playing.is_over() { return }
-    has_sparks = playing.outcomes.any(outcome => outcome.age < 12)
-    if ticks % 23 == 0 or (has_sparks and ticks % 2 == 0) { look(playing) }
-    playing.play(move)
-    playing.tick()
-  }
-}
-
 type Scale = Size where 1 <= it <= 3
 
 test "whatever the cat does, all of both eyes shows" (index: LevelIndex, seed: u32, scale: Scale) {
-  watch_mashed(index, seed, playing => {
+  player.watch_mashed(index, seed, playing => {
     expect sight.eye_area(backward(playing).to_frame(scale)) == 2 * scale * scale
   })
 }

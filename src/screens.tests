@@ -116,19 +116,20 @@ fn expected_pieces(played: Round) -> Map<Spot, Rgb> {
   pixels
 }
 
-// Only a tag, a spark, the cat or the edge of the screen may hide a part of a piece.
-fn is_hidden(spot: Spot, seen: Sight, played: Round) -> Bool {
+// Only a tag, a spark, the cat's head or the edge of the screen may hide a part of a piece.
+fn is_hidden(spot: Spot, seen: Sight) -> Bool { is_covered(spot, seen) or is_on_head(spot, seen) }
+
+fn is_covered(spot: Spot, seen: Sight) -> Bool {
   if not (0 <= spot.x < room.width and 0 <= spot.y < room.height) { return true }
   glyph = seen.rows[spot.y / 2].get(spot.x) else ' '
   if glyph is 'A'..='G' | '<' | '>' | '✓' | '[' | ']' | '!' { return true }
-  if seen.figures.get(spot) is some(0xfff2a8 | 0xff6b6b) { return true }
-  (F64(spot.x) - played.cat.x).abs() <= 10.5 and 1 <= played.cat.feet_y() - spot.y <= 9
+  seen.figures.get(spot) is some(0xfff2a8 | 0xff6b6b)
 }
 
 fn expect_pieces(seen: Sight, played: Round) {
   (glazed, expected) = (seen.glazed(played.level.vase), expected_pieces(played))
   for spot, color in glazed { expect expected.get(spot) == color }
-  for spot, _ in expected { expect glazed.has(spot) or is_hidden(spot, seen, played) }
+  for spot, _ in expected { expect glazed.has(spot) or is_hidden(spot, seen) }
 }
 
 fn letter_of(broken: Piece, played: Round) -> Char {
@@ -267,4 +268,64 @@ test "with no color, the cat has blank eyes, and an edge against the shard that 
   }
 
   expect seen.eyes().count(eye => not solid.has(eye)) == 2
+}
+
+test "whatever the cat does, pieces show in front of its body and behind its head" (
+  index: LevelIndex,
+  seed: u32,
+) {
+  player.watch_mashed(index, seed, played => {
+    seen = Sight.of(scene.backward(played))
+    expect_pieces(seen, played)
+    for spot in shown_pieces(seen, played) { expect not is_on_head(spot, seen) }
+    fallen = fallen_pieces(played)
+    for hair in seen.fur() { expect not fallen.has(hair) or is_on_head(hair, seen) }
+  })
+}
+
+fn shown_pieces(seen: Sight, played: Round) -> Set<Spot> {
+  Set.of(seen.glazed(played.level.vase).keys() + seen.spots_of([lost_gray]))
+}
+
+// The lost pieces that have had a second to reach the floor.
+fn fallen_pieces(played: Round) -> Set<Spot> {
+  var spots = Set<Spot>()
+  for outcome in played.outcomes {
+    if outcome.lost is some(piece) and outcome.age >= 30 {
+      pixels = played.pixels(piece, outcome.pose)
+      drop = room.floor_y + 1 - (pixels.map(pixel => pixel.y).max() else panic("it has no cells"))
+      spots.extend(pixels.map(pixel => Spot { x: pixel.x, y: pixel.y + drop }))
+    }
+  }
+
+  spots
+}
+
+// With no color, pieces are whole, and the cat lacks just its eyes and what would touch a piece.
+fn expect_cat_apart(take shown: Picture, played: Round) {
+  seen = Sight.of(shown)
+  shown.remove_color()
+  (solid, pieces) = (Set.of(Sight.of(shown).blocks()), shown_pieces(seen, played))
+  expect solid.has_all(pieces) and seen.eyes().count(eye => not solid.has(eye)) == 2
+  for hair in seen.fur() {
+    if hair.neighbors().any(next => pieces.has(next)) {
+      expect not solid.has(hair)
+    } else {
+      expect solid.has(hair) or hair.neighbors().any(next => is_covered(next, seen))
+    }
+  }
+}
+
+test "with no color, the cat is apart from the pieces whatever it does" (
+  index: LevelIndex,
+  seed: u32,
+) {
+  player.watch_mashed(index, seed, played => expect_cat_apart(scene.backward(played), played))
+}
+
+test "with no color, the cat is apart from the vase that it pushes" {
+  played = player.ready_game(each(0..5), seed: 3).round
+  for ticks in 40..60 {
+    expect_cat_apart(scene.forward(played, film.time_after(ticks)), played)
+  }
 }

@@ -103,8 +103,8 @@ pub fn Sight.tags(self) -> List<Tag> {
   tags
 }
 
-// Returns the pixels of the cat's coat.
-pub fn Sight.fur(self) -> List<Spot> { @spots_of([0xf5a142, 0xc26f24, 0xfff1dc]) }
+// Returns the pixels of the cat's coat, with its nose and pad.
+pub fn Sight.fur(self) -> List<Spot> { @spots_of([0xf5a142, 0xc26f24, 0xfff1dc, 0xf27d93]) }
 
 const eye_green: Rgb = 0x1c3b1e
 
