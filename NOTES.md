@@ -29,9 +29,12 @@
 - Both of the cat's eyes show from before the first move until the rewind ends. No tag or spark covers
   one. Facing a wall, the cat is drawn up to five pixels short of where it is, so that its head shows
   and it can still get behind a piece there.
+- Pieces, lost ones too, show in front of the cat's body and behind its head, which is its top four rows.
 - Time runs three times as fast while every piece is on course.
 - Time stands still at the start and in a pause, until a move or Enter, and while the window is too small.
 - A capital does just what its small letter does, on every screen.
-- On a terminal with no color, pieces are solid, and holes and courses have no outlines.
+- On a terminal with no color, pieces are solid, and holes and courses have no outlines. The cat has
+  blank eyes there, and a blank edge where it would touch a piece. The edge is taken from the cat, even
+  from its head, and never from a piece.
 - Any score leads on to the next vase. A retry replaces that vase's score, and nothing is saved.
 - The picture grows in whole steps, so it doubles at 160 by 45.

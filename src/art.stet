@@ -3,7 +3,7 @@ import math { tau }
 import ./cat { Side }
 import ./picture { Picture }
 import ./room
-import ./shape { nearest }
+import ./shape { Pixel, nearest, neighbors }
 import ./vase { Rgb }
 
 // The room is warm while time runs forward, and cold while it runs backward.
@@ -75,15 +75,49 @@ pub table Stance | drawing: Str {
   swiping        | swiping_drawing
 }
 
-// The columns of a drawing that are at the cat's own position, and at the front of its head.
+// The column of a drawing that's at the cat's own position.
 const cat_middle = 6
-const head_front = 12
 
-pub fn draw_cat(edit picture: Picture, x: Int, feet_y: Int, facing: Side, stance: Stance) {
-  // The cat runs right up to a wall, to get behind pieces, but it's drawn with its head in the
-  // room.
+// The head is in these columns of each drawing's first rows.
+const head_back = 8
+const head_front = 12
+const head_rows = 4
+
+// Call this after `pieces` are drawn. They stay in front of the cat's body, and go behind its head.
+// Its eyes and its edge against them are faint, so that it stands out where there's no color.
+pub fn draw_cat(
+  edit picture: Picture,
+  x: Int,
+  feet_y: Int,
+  facing: Side,
+  stance: Stance,
+  pieces: [Pixel] = [],
+) {
+  figure = cat_pixels(x, feet_y, facing, stance)
+  var in_front = Set.of(pieces.map(pixel => (pixel.x, pixel.y)))
+  for pixel in figure {
+    if pixel.is_head { _ = in_front.swap_remove((pixel.x, pixel.y)) }
+  }
+
+  for pixel in figure {
+    if in_front.has((pixel.x, pixel.y)) { continue }
+    if pixel.is_eye or neighbors(pixel.x, pixel.y).any(neighbor => in_front.has(neighbor)) {
+      picture.plot_faintly(pixel.x, pixel.y, pixel.color)
+    } else {
+      picture.plot(pixel.x, pixel.y, pixel.color)
+    }
+
+    if pixel.is_eye { picture.keep_in_sight(pixel.x, pixel.y) }
+  }
+}
+
+type CatPixel { x: Int, y: Int, color: Rgb, is_head: Bool, is_eye: Bool }
+
+fn cat_pixels(x: Int, feet_y: Int, facing: Side, stance: Stance) -> List<CatPixel> {
+  // The cat has to run right up to a wall to get behind a piece, but its head stays in the room.
   front_x = (x + (head_front - cat_middle) * facing.sign).clamp(0, room.width - 1)
   lines = stance.drawing.lines()
+  var pixels = List<CatPixel>()
   for row, line in lines {
     for column, mark in line.bytes {
       color: Rgb = match mark {
@@ -95,11 +129,17 @@ pub fn draw_cat(edit picture: Picture, x: Int, feet_y: Int, facing: Side, stance
         else => continue
       }
 
-      (at_x, at_y) = (front_x + (column - head_front) * facing.sign, feet_y - lines.size + row)
-      picture.plot(at_x, at_y, color)
-      if mark == 'e' { picture.keep_in_sight(at_x, at_y) }
+      pixels.push(CatPixel {
+        x: front_x + (column - head_front) * facing.sign,
+        y: feet_y - lines.size + row,
+        color,
+        is_head: row < head_rows and head_back <= column <= head_front,
+        is_eye: mark == 'e',
+      })
     }
   }
+
+  pixels
 }
 
 const standing_drawing = """

@@ -104,7 +104,8 @@ fn Label.area_in(self, frame: Frame, scale: Size) -> Area {
 
 fn cell_for(top: Dot, bottom: Dot) -> (Str, Style) {
   if top.is_figure {
-    (if top == bottom { "█" } else { "▀" }, ink(top.color, on: bottom.color))
+    is_full = bottom.is_figure and bottom.color == top.color
+    (if is_full { "█" } else { "▀" }, ink(top.color, on: bottom.color))
   } else {
     (if bottom.is_figure { "▄" } else { " " }, ink(bottom.color, on: top.color))
   }

@@ -12,7 +12,7 @@ import ./picture { Picture, ink }
 import ./repair { Repair }
 import ./room
 import ./round { Outcome, Round }
-import ./shape { Pixel, nearest }
+import ./shape { Pixel, nearest, neighbors }
 import ./vase { Cell, Rgb }
 
 pub const night: Rgb = 0x0d0f1a
@@ -41,13 +41,15 @@ pub fn forward(playing: Round, time: F64) -> Picture {
     draw_outline(edit picture, intact, hole_edge)
   }
 
+  pieces = film.pixels_at(event, playing.repair, time)
+  draw_piece(edit picture, pieces, event.cells)
+
   // The cat creeps up on the vase, pushes it, and looks away once it has landed.
   x = (8 - nearest(2.0 * until_push)).clamp(7, 12)
   facing: Side = if time < 1.5 { :right } else { :left }
   posture: Stance = if until_push.abs() < 0.25 { :swiping } else { :standing }
-  art.draw_cat(edit picture, x, room.shelf_y, facing, posture)
+  art.draw_cat(edit picture, x, room.shelf_y, facing, posture, pieces)
 
-  draw_piece(edit picture, film.pixels_at(event, playing.repair, time), event.cells)
   draw_burst(edit picture, event.courses[whole_vase].end().at, 2.5 * time, spark_color)
   picture
 }
@@ -79,9 +81,8 @@ pub fn collection(finished: [Repair]) -> Picture {
 
 pub fn backward(playing: Round) -> Picture {
   var picture = art.furnished_room(:cold, playing.time())
-  for outcome in playing.outcomes {
-    if outcome.lost is some(piece) { draw_lost(edit picture, playing, piece, outcome) }
-  }
+  var pieces = playing.outcomes.flat_map(outcome => lost_pixels(playing, outcome))
+  for pixel in pieces { picture.plot(pixel.x, pixel.y, lost_color) }
 
   // Only the next break's pieces show where they should be, since more would clutter the floor.
   for piece in playing.loose_pieces() {
@@ -97,10 +98,19 @@ pub fn backward(playing: Round) -> Picture {
     if piece != whole_vase {
       tag(edit picture, playing, piece, pixels, is_target: target == piece)
     }
+
+    pieces.append(pixels)
   }
 
   player = playing.cat
-  art.draw_cat(edit picture, nearest(player.x), player.feet_y(), player.facing, stance(player))
+  art.draw_cat(
+    edit picture,
+    nearest(player.x),
+    player.feet_y(),
+    player.facing,
+    stance(player),
+    pieces,
+  )
   for outcome in playing.outcomes {
     color: Rgb = if outcome.lost is none { spark_color } else { bad }
     center = playing.middle(outcome.lost else outcome.broken, outcome.pose)
@@ -111,11 +121,12 @@ pub fn backward(playing: Round) -> Picture {
 }
 
 // A lost piece drops out of time. It loses its glaze and falls to the floor.
-fn draw_lost(edit picture: Picture, playing: Round, piece: Piece, outcome: Outcome) {
+fn lost_pixels(playing: Round, outcome: Outcome) -> List<Pixel> {
+  piece = outcome.lost else return []
   pixels = playing.pixels(piece, outcome.pose)
   bottom = pixels.map(pixel => pixel.y).max() else panic("a piece has at least one shard")
   drop = min(outcome.age * outcome.age / 8, room.floor_y + 1 - bottom)
-  for pixel in pixels { picture.plot(pixel.x, pixel.y + drop, lost_color) }
+  pixels.map(pixel => Pixel { ..pixel, y: pixel.y + drop })
 }
 
 // A ring of sparks, which spreads as `progress` goes from 0 to 1.
@@ -141,8 +152,9 @@ fn draw_piece(edit picture: Picture, pixels: [Pixel], cells: [Cell]) {
 fn draw_outline(edit picture: Picture, pixels: [Pixel], color: Rgb) {
   inside = Set.of(pixels.map(pixel => (pixel.x, pixel.y)))
   for (x, y) in inside {
-    neighbors = [(x - 1, y), (x + 1, y), (x, y - 1), (x, y + 1)]
-    if not neighbors.all(neighbor => inside.has(neighbor)) { picture.plot_faintly(x, y, color) }
+    if not neighbors(x, y).all(neighbor => inside.has(neighbor)) {
+      picture.plot_faintly(x, y, color)
+    }
   }
 }
 

@@ -66,6 +66,11 @@ spec fn are_together(a: Pixel, b: Pixel) -> Bool {
   (a.x == b.x and -1 <= a.y - b.y <= 1) or (a.y == b.y and -1 <= a.x - b.x <= 1)
 }
 
+// The four pixels that share a side with one.
+pub fn neighbors(x: Int, y: Int) -> [(Int, Int); 4] {
+  [(x - 1, y), (x + 1, y), (x, y - 1), (x, y + 1)]
+}
+
 pub fn nearest(value: F64) -> Int { value.round().to_int() else panic("positions are finite") }
 
 // Turns by whole quarters, and then by three shears. A shear only slides rows or columns, so two
