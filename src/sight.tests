@@ -79,6 +79,14 @@ pub data Tag { letter: Char, pats: Int, at: Spot, text: Text }
 
 pub fn Tag.is_marked(self) -> Bool { @text[0] is '[' | '!' }
 
+pub fn Tag.width(self) -> Int { @text.char_count() }
+pub fn Tag.left(self) -> Int { @at.x - @width() / 2 }
+pub fn Tag.right(self) -> Int { @left() + @width() - 1 }
+
+pub fn Tag.is_apart_from(self, other: Tag) -> Bool {
+  @at.y != other.at.y or @right() + 1 < other.left() or other.right() + 1 < @left()
+}
+
 pub fn Sight.tags(self) -> List<Tag> {
   var tags = List<Tag>()
   for row, glyphs in @rows {

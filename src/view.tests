@@ -222,3 +222,12 @@ test "no tag hides an eye at the start of the last vase" {
   var screen = Screen.ready(4, seed: 3)
   expect Sight.new(screen.frame()).eyes().size == 2
 }
+
+test "all eight tags of the last vase can be read, and no two touch" {
+  var screen = Screen.ready(4, seed: 3)
+  expect screen.tags() == "C>> B>> D> [A>>>] <<C <B <D <A"
+  tags = Sight.new(screen.frame()).tags()
+  for tag in tags {
+    expect tags.all(other => other == tag or other.is_apart_from(tag))
+  }
+}
