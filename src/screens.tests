@@ -140,6 +140,10 @@ fn letter_of(broken: Piece, played: Round) -> Char {
 fn expect_tags(seen: Sight, played: Round) {
   (tags, pieces) = (seen.tags(), played.loose_pieces().filter(piece => piece != whole_vase))
   expect tags.size == pieces.size
+  for tag in tags {
+    expect tag.has_room(tags.filter(other => other != tag), seen.eyes())
+  }
+
   for piece in pieces {
     letter = letter_of(parent(piece), played)
     (at, slack) = tag_anchor(played, piece)

@@ -87,6 +87,15 @@ pub fn Tag.is_apart_from(self, other: Tag) -> Bool {
   @at.y != other.at.y or @right() + 1 < other.left() or other.right() + 1 < @left()
 }
 
+// It's whole on the screen, apart from the other tags, and off the cat's eyes.
+pub fn Tag.has_room(self, others: [Tag], eyes: [Spot]) -> Bool {
+  covers_eye = eyes.any(eye => eye.y / 2 == @at.y / 2 and @left() <= eye.x <= @right())
+  0 <= @left()
+    and @right() < room.width
+    and not covers_eye
+    and others.all(other => @is_apart_from(other))
+}
+
 pub fn Sight.tags(self) -> List<Tag> {
   var tags = List<Tag>()
   for row, glyphs in @rows {
