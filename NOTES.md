@@ -30,6 +30,9 @@
   one. Facing a wall, the cat is drawn up to five pixels short of where it is, so that its head shows
   and it can still get behind a piece there.
 - Pieces, lost ones too, show in front of the cat's body and behind its head, which is its top four rows.
+- Tags on one row have at least a column between them, marks included, and each is whole on the screen.
+  One that another tag or an eye keeps from its place takes the nearest that's free, sideways or up. A
+  row counts as two columns, and a tie goes up.
 - Time runs three times as fast while every piece is on course.
 - Time stands still at the start and in a pause, until a move or Enter, and while the window is too small.
 - A capital does just what its small letter does, on every screen.

@@ -39,8 +39,8 @@ pub fn Picture.wash(edit self, left: Int, top: Int, width: Int, height: Int, col
   }
 }
 
-// Adds a block of text that's centered on a pixel. It moves up if it would cover an earlier one, or
-// a pixel that's kept in sight.
+// Adds a block of text that's centered on a pixel. It moves as little as it can to keep a column
+// away from earlier ones, and off the pixels that are kept in sight.
 pub fn Picture.label(edit self, x: Int, y: Int, text: Str, style: Style) {
   @labels.push(Label { x, y, text, style })
 }
@@ -68,13 +68,12 @@ pub fn Picture.to_frame(self, scale: Size) -> Frame {
 
   var taken = @kept_in_sight.map(((x, y)) => Area.of_pixel(x, y, scale))
   for label in @labels {
-    var area = label.area_in(frame, scale)
-    while area.row > 0 and taken.any(other => other.overlaps(area)) { area.row -= 1 }
+    area = label.area_in(frame, scale).nearest_free(taken, frame)
     for line_number, line in label.text.lines() {
       frame.put(area.column, area.row + line_number, line.pad_end(area.width), label.style)
     }
 
-    taken.push(area)
+    taken.push(Area { ..area, column: area.column - 1, width: area.width + 2 })
   }
 
   frame
@@ -88,6 +87,29 @@ fn Area.of_pixel(x: Int, y: Int, scale: Size) -> Area {
 
 fn Area.overlaps(self, other: Area) -> Bool {
   -other.width < other.column - @column < @width and -other.height < other.row - @row < @height
+}
+
+fn Area.nearest_free(self, taken: [Area], frame: Frame) -> Area {
+  if @is_free(taken) { return self }
+
+  var best: Area? = none
+  for row in 0..=frame.rows - @height {
+    for column in 0..=frame.columns - @width {
+      moved = Area { ..self, column, row }
+      if best is some(found) and @cost_to(found) <= @cost_to(moved) { continue }
+      if moved.is_free(taken) { best = moved }
+    }
+  }
+
+  best else panic("the room has more rows than its labels need")
+}
+
+fn Area.is_free(self, taken: [Area]) -> Bool { not taken.any(other => @overlaps(other)) }
+
+// Going down comes last, since a tag would cover its own piece. A row is as tall as two columns.
+fn Area.cost_to(self, moved: Area) -> (Bool, Int) {
+  (right, down) = (moved.column - @column, 2 * (moved.row - @row))
+  (down > 0, right * right + down * down)
 }
 
 // A label near an edge is moved in, so that all of it can be read.

@@ -3,7 +3,7 @@ import ./cat { Cat }
 import ./level { LevelIndex }
 import ./player
 import ./round { Round }
-import ./sight { Sight, Spot }
+import ./sight { Sight, Spot, Tag }
 import ./vase { Rgb }
 
 // The steady player mends every break, the slow one some, and the idle one none.
@@ -136,7 +136,8 @@ fn letter_of(broken: Piece, played: Round) -> Char {
   "ABCDEFG".char_list()[played.level.break_count - 1 - broken]
 }
 
-// Each piece has its tag straight above it, and the arrows lead back to its course.
+// Each piece has its tag straight above it, unless something is in the way, and the arrows lead
+// back to its course.
 fn expect_tags(seen: Sight, played: Round) {
   (tags, pieces) = (seen.tags(), played.loose_pieces().filter(piece => piece != whole_vase))
   expect tags.size == pieces.size
@@ -148,7 +149,11 @@ fn expect_tags(seen: Sight, played: Round) {
     letter = letter_of(parent(piece), played)
     (at, slack) = tag_anchor(played, piece)
     expect tags.any(tag => {
-      is_above = (F64(tag.at.x) - at.x).abs() <= slack and F64(tag.at.y) < at.y
+      gap = at.x - F64(tag.at.x)
+      nearer = Tag { ..tag, at: Spot { ..tag.at, x: tag.at.x + if gap > 0.0 { 1 } else { -1 } } }
+      is_blocked = not nearer.has_room(tags.filter(other => other != tag), seen.eyes())
+      leeway = if is_blocked { F64(tag.width()) } else { 0.0 }
+      is_above = gap.abs() <= slack + leeway and F64(tag.at.y) < at.y
       is_above and tag.letter == letter and tag.pats == -played.drift(piece)
     })
   }
