@@ -231,3 +231,14 @@ test "all eight tags of the last vase can be read, and no two touch" {
     expect tags.all(other => other == tag or other.is_apart_from(tag))
   }
 }
+
+test "the top line says READY before the first move, and again after a retry" {
+  var screen = Screen.ready(0, seed: 3)
+  screen.press(each("", "DPR"))
+  expect screen.text().lines()[0].ends_with("READY")
+}
+
+test "the first card explains the marks, and the pat in mid-leap" {
+  var screen = Screen.ready(0, seed: 3)
+  expect screen.text().contains(each("[ ]", "! !", "half the vase", "pat in mid-leap"))
+}
