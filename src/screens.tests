@@ -338,3 +338,11 @@ test "with no color, the cat is apart from the vase that it pushes" {
     expect_cat_apart(scene.forward(played, film.time_after(ticks)), played)
   }
 }
+
+test "the first card covers no piece, tag or part of the cat" (seed: u32) {
+  playing = player.ready_game(0, seed)
+  (carded, bare) = (Sight.new(draw(playing, 1)), Sight.of(scene.backward(playing.round)))
+  expect carded.rows != bare.rows
+  expect carded.glazed(:jug) == bare.glazed(:jug) and carded.tags() == bare.tags()
+  expect carded.fur() == bare.fur() and carded.eyes() == bare.eyes()
+}

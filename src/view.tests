@@ -238,6 +238,12 @@ test "the top line says READY before the first move, and again after a retry" {
   expect screen.text().lines()[0].ends_with("READY")
 }
 
+test "each screen's top line says what time is doing" {
+  signs = every_phase()
+    .map(playing => "{screens.draw(playing, 1).text().lines()[0].pad_end(80)[60..].trim()}")
+  expect signs == ["", "PLAY >", "READY", "<< REWIND", "PAUSED", "PLAY >", "", ""]
+}
+
 test "the first card explains the marks, and the pat in mid-leap" {
   var screen = Screen.ready(0, seed: 3)
   expect screen.text().contains(each("[ ]", "! !", "half the vase", "pat in mid-leap"))
