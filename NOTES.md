@@ -35,6 +35,9 @@
   row counts as two columns, and a tie goes up.
 - Time runs three times as fast while every piece is on course.
 - Time stands still at the start and in a pause, until a move or Enter, and while the window is too small.
+- The top line says READY before the first move, and PAUSED only in a pause.
+- The first vase's card explains the marks and the pat in mid-leap, and covers no piece, tag or part of
+  the cat.
 - A capital does just what its small letter does, on every screen.
 - On a terminal with no color, pieces are solid, and holes and courses have no outlines. The cat has
   blank eyes there, and a blank edge where it would touch a piece. The edge is taken from the cat, even

@@ -15,7 +15,7 @@ It needs a terminal of at least 80 by 24, and looks best in true color.
 |-|-|
 | ← → or a d | Dart. Hold it to run |
 | ↑ or w | Leap |
-| Space | Pat a piece one step, the way you're facing |
+| Space | Pat the marked piece one step, the way you're facing |
 | Enter | Go on, or skip a film |
 | p, r, q | Pause, retry this vase, quit |
 
@@ -23,6 +23,13 @@ A tag such as `A>>` says that the piece came from break A and needs two pats to 
 on course, and another pat would knock it off again. The two A pieces must meet before the dot on
 the timeline gets back to A, and then come B, C and so on. A joined piece gets a new letter and a
 nudge of its own, so stay close.
+
+The piece that Space would hit now has its tag marked. Square brackets, as in `[A>>]`, say that the
+pat would bring it nearer its course. `!A✓!` or `!<A!` says that it wouldn't. With nothing in reach,
+no tag is marked.
+
+The last break is worth about half the vase, and often needs a pat in mid-leap: press ↑, and then
+Space when the tag is in square brackets.
 
 ## What's proved
 Of the vase, in src/repair.stet, which is the only code that can move a cell between pieces:

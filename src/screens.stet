@@ -87,10 +87,12 @@ const story = """
   """
 
 const instructions = """
-  The shards have been nudged off course. Get behind each one
-  and pat it with Space, once for each arrow on its tag.
-  Pieces with the same letter must meet before the dot on
-  the timeline gets back to that letter. Start with A.
+  The shards have been nudged off course. Get behind each one and pat it
+  with Space, once for each arrow on its tag. Space hits the marked tag:
+  in [ ] the pat brings it nearer its course, and in ! ! it doesn't.
+  Pieces with the same letter must meet before the dot on the timeline
+  gets back to that letter. Start with A. The last break is worth about
+  half the vase, and often needs a pat in mid-leap: press ↑, then Space.
   """
 
 table remark(percent: Int) -> Str {
@@ -108,7 +110,8 @@ fn heading(playing: Game) -> Text {
 fn time_sign(playing: Game) -> Str {
   match playing.phase {
     :opening_film(_) | :closing_film(_) => "PLAY >"
-    :ready | :paused => "PAUSED"
+    :ready => "READY"
+    :paused => "PAUSED"
     :rewinding => if playing.round.is_hurrying() { "<<<< REWIND" } else { "<< REWIND" }
     :title | :score | :tally => ""
   }
