@@ -1,5 +1,10 @@
 # Notes
 
+## Open questions
+- **Should the cat keep its cheeks where there's no color?** Its head is five pixels wide, so the blank
+  edge takes the cheek that's next to a piece, and that blank eye then runs into the edge. The
+  alternatives are to let a cheek touch the piece, or to draw a wider head.
+
 ## Rules that must always hold
 1. Every cell of the vase belongs to exactly one piece, from the first moment to the last.
 2. Two pieces join only if they came from the same break.

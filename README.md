@@ -45,7 +45,7 @@ Of a round, whatever keys you press, in src/round.stet and src/referee.stet:
 - What's joined stays joined, and what's lost stays lost.
 - A piece is never lost while it's on course, or before its moment.
 - Only a pat changes how many pats a piece needs, and only for the piece that it hits. If it's
-  toward that piece's course, the piece needs one fewer.
+  toward that piece's course, the piece needs one fewer, and otherwise it doesn't.
 - A pat hits only a loose piece with a cell in the paw's reach, and a hole isn't a cell. If there's
   such a piece, on course or not, it hits one. The paw reaches from a pixel below the cat's feet to
   11 above them, at most.
@@ -56,8 +56,8 @@ Of a round, whatever keys you press, in src/round.stet and src/referee.stet:
 The proofs count ticks and pats, and stop short of positions and the screen. That two patches of
 pixels touch just when they overlap or share a side is proved. Where the pixels are, the shortcut
 that skips pairs which are far apart, and that pieces are judged at each instant before their moment
-are only tested. So are the rest of the paw's reach, which of several pieces a pat picks, and that
-the game keeps ticking.
+are only tested. So are the rest of the paw's reach, which of several pieces a pat picks, that it can
+knock one off its course, and that the game keeps ticking.
 
 ## What's only tested
 - **Meeting.** At each tick of generated rounds, pieces join just when their pixels meet, and a real
@@ -65,6 +65,10 @@ the game keeps ticking.
 - **What you see.** Screens of 80 by 24 are read back, and their pieces, tags, cat and timeline are
   compared with the round. The closing film, the score and the tally show just the missed shards,
   with color or without.
+- **Marks.** In generated rounds, a pat hits just the piece whose tag is marked, and helps it just
+  when that's in square brackets.
+- **Nothing hidden.** Both of the cat's eyes show, pieces are in front of its body, and it has a blank
+  edge without color. Tags are whole, apart and as near as they can be. The first card covers none of these.
 - **Pieces with holes.** After any mix of joins and misses, a new piece starts where its cells were,
   and the cat can reach it by a wall.
 - **A human pace.** The player in src/human.tests sees only the screen, reacts a quarter of a second
