@@ -346,3 +346,17 @@ test "the first card covers no piece, tag or part of the cat" (seed: u32) {
   expect carded.glazed(:jug) == bare.glazed(:jug) and carded.tags() == bare.tags()
   expect carded.fur() == bare.fur() and carded.eyes() == bare.eyes()
 }
+
+test "with no color, a course that crosses a lost piece cuts no line through it" {
+  player.watch_mashed(4, 3, played => expect_solid_pieces(played))
+}
+
+fn expect_solid_pieces(played: Round) {
+  var shown = scene.backward(played)
+  seen = Sight.of(shown)
+  shown.remove_color()
+  solid = Set.of(Sight.of(shown).blocks())
+  for spot in expected_pieces(played).keys() + fallen_pieces(played).keys() {
+    expect solid.has(spot) or is_hidden(spot, seen)
+  }
+}
