@@ -351,6 +351,10 @@ test "with no color, a course that crosses a lost piece cuts no line through it"
   player.watch_mashed(4, 3, played => expect_solid_pieces(played))
 }
 
+test "with no color, every piece is solid whatever the cat does" (index: LevelIndex, seed: u32) {
+  player.watch_mashed(index, seed, played => expect_solid_pieces(played))
+}
+
 fn expect_solid_pieces(played: Round) {
   var shown = scene.backward(played)
   seen = Sight.of(shown)
