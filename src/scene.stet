@@ -87,7 +87,8 @@ pub fn backward(playing: Round) -> Picture {
   // Only the next break's pieces show where they should be, since more would clutter the floor.
   for piece in playing.loose_pieces() {
     if playing.drift(piece) != 0 and playing.repair.next_break() == parent(piece) {
-      draw_outline(edit picture, playing.pixels(piece, playing.true_pose(piece)), course_color)
+      on_course = playing.pixels(piece, playing.true_pose(piece))
+      draw_outline(edit picture, on_course, course_color, over: pieces)
     }
   }
 
@@ -149,10 +150,14 @@ fn draw_piece(edit picture: Picture, pixels: [Pixel], cells: [Cell]) {
   for pixel in pixels { picture.plot(pixel.x, pixel.y, cells[pixel.cell].color) }
 }
 
-fn draw_outline(edit picture: Picture, pixels: [Pixel], color: Rgb) {
+// An outline is faint, except on the pieces that it's drawn `over`, which have to stay solid.
+fn draw_outline(edit picture: Picture, pixels: [Pixel], color: Rgb, over: [Pixel] = []) {
   inside = Set.of(pixels.map(pixel => (pixel.x, pixel.y)))
   for (x, y) in inside {
-    if not neighbors(x, y).all(neighbor => inside.has(neighbor)) {
+    if neighbors(x, y).all(neighbor => inside.has(neighbor)) { continue }
+    if over.any(pixel => pixel.x == x and pixel.y == y) {
+      picture.plot(x, y, color)
+    } else {
       picture.plot_faintly(x, y, color)
     }
   }

@@ -314,7 +314,11 @@ fn fallen_pieces(played: Round) -> Set<Spot> {
 fn expect_cat_apart(take shown: Picture, played: Round) {
   seen = Sight.of(shown)
   shown.remove_color()
-  (solid, pieces) = (Set.of(Sight.of(shown).blocks()), shown_pieces(seen, played))
+  solid = Set.of(Sight.of(shown).blocks())
+
+  // An outline is only solid where it crosses a lost piece.
+  var pieces = shown_pieces(seen, played)
+  pieces.extend(seen.spots_of([outline_blue]).filter(spot => solid.has(spot)))
   expect solid.has_all(pieces) and seen.eyes().count(eye => not solid.has(eye)) == 2
   for hair in seen.fur() {
     if hair.neighbors().any(next => pieces.has(next)) {
