@@ -102,13 +102,13 @@ test "a person who goes by the screen can make any vase whole, with one retry at
 }
 
 test "a person can mend the accidents that take a leap, or leave no time to cross the room" {
-  (index, seed) = each((2, 5), (3, 14), (4, 3), (2, 2354), (2, 4773), (2, 7717), (4, 5270))
+  (index, seed) =
+    each((2, 5), (3, 14), (4, 3), (2, 2354), (2, 4773), (2, 7717), (4, 5270), (4, 5578))
   expect percent_by_hand(index, u32(seed)) == 100
 }
 
 test "a person can mend the accidents in which a pat easily hits the wrong piece" {
-  // The last is the only one of the first 50,000 accidents that takes this player a retry.
-  (seed, late_ticks) = each((1049, 0), (1084, 0), (1285, 0), (6509, 2))
+  (seed, late_ticks) = each((1049, 0), (1084, 0), (1285, 0), (6509, 0), (6509, 2))
   expect percent_by_hand(3, u32(seed), late_ticks) == 100
 }
 

@@ -17,6 +17,7 @@ const turn_length = 1
 const pat_length = 4
 const farthest_pat = 10
 const highest_pat_y = 29
+const tallest_piece = 20
 const head_length = 6
 const longest_overrun = 5
 
@@ -95,9 +96,11 @@ fn Belief.tag_to_pat(self) -> Size? {
   })
 }
 
-// The cat may be hiding a low piece, so a leap also takes the sight of a high one.
+// The cat may be hiding a low piece, so a leap also takes the sight of a high one. Glaze that's far
+// below a tag is another piece's.
 fn Belief.is_overhead(self, tag: Tag) -> Bool {
-  below = @glaze.filter(spot => (spot.x - tag.at.x).abs() <= 1 and spot.y > tag.at.y)
+  below =
+    @glaze.filter(spot => (spot.x - tag.at.x).abs() <= 1 and 0 < spot.y - tag.at.y <= tallest_piece)
   not below.is_empty() and below.all(spot => spot.y < highest_pat_y)
 }
 
