@@ -47,8 +47,8 @@ Of a round, whatever keys you press, in src/round.stet and src/referee.stet:
 - Only a pat changes how many pats a piece needs, and only for the piece that it hits. If it's
   toward that piece's course, the piece needs one fewer, and otherwise it doesn't.
 - A pat hits only a loose piece with a cell in the paw's reach, and a hole isn't a cell. If there's
-  such a piece, on course or not, it hits one. The paw reaches from a pixel below the cat's feet to
-  11 above them, at most.
+  such a piece, on course or not, it hits one, unless that's the finished vase. The paw reaches from
+  a pixel below the cat's feet to 11 above them, at most.
 - A key never moves a piece before the next tick.
 - Each time that two matching pieces are judged, they join exactly if they're found to touch, or if
   it's their moment and they need the same pats. So a pat counts while its piece is still sliding.
