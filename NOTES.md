@@ -1,9 +1,12 @@
 # Notes
 
 ## Open questions
-- **Should the cat keep its cheeks where there's no color?** Its head is five pixels wide, so the blank
-  edge takes the cheek that's next to a piece, and that blank eye then runs into the edge. The
-  alternatives are to let a cheek touch the piece, or to draw a wider head.
+- **What makes a scores file damaged?** For now, anything but at most five runs, most points first, each
+  with up to 15000 points, 1 to 25 vases and a seed that `--seed` takes. Blank lines and extra spaces
+  are let through. Sorting and trimming a longer file would be kinder to two that were joined by hand,
+  but would destroy some other table of numbers that was named by mistake.
+- **Is a run recorded when the terminal closes, or a signal such as SIGTERM stops the game?** For now it
+  is, just as after Ctrl-C.
 
 ## Rules that must always hold
 1. Every cell of the vase belongs to exactly one piece, from the first moment to the last.
@@ -13,8 +16,14 @@
 4. Matching pieces that meet in time join. Once their moment has passed, they never do.
 5. A piece is never lost while it's on course, though the larger piece that it joins may be.
 6. The holes in the vase are exactly the shards that I missed.
-7. Every vase can be made whole at a human pace, and none becomes whole by itself. A human pace is five
-   keys a second, a quarter of a second behind the screen, with a retry allowed.
+7. Every vase can be made whole, and none becomes whole by itself. A human pace is enough in the ordinary
+   game and on nights 1 and 2. That's five keys a second, a quarter of a second behind the screen, with
+   a retry allowed.
+8. Lives stay from zero to nine, and change only for a lost shard, a retry or a whole vase. No shard is
+   charged twice in one try.
+9. A run's points are exactly the sum of its finished vases', each counted once.
+10. A run is recorded once at most, and leaves the file only when five stand ahead of it, even if two
+    games end together or one is killed while saving.
 
 ## Other rules
 - When a break is missed, the piece that's further off course is lost, with all that had joined it.
@@ -45,7 +54,29 @@
   the cat.
 - A capital does just what its small letter does, on every screen.
 - On a terminal with no color, pieces are solid, and holes and courses have no outlines. The cat has
-  blank eyes there, and a blank edge where it would touch a piece. The edge is taken from the cat, even
-  from its head, and never from a piece.
-- Any score leads on to the next vase. A retry replaces that vase's score, and nothing is saved.
+  blank eyes there, and its body has a blank edge where it would touch a piece. The edge is never taken
+  from its head, or from a piece.
+- In the ordinary game, any score leads on to the next vase. A retry is free and replaces that vase's
+  score, and nothing is saved. The tally shows the seed.
 - The picture grows in whole steps, so it doubles at 160 by 45.
+
+### Nine Lives
+- The title shows the seed, and the best score in the file if there is one. Only there does n open the
+  card that begins a run.
+- A run is five nights of the five vases. Night 1 has the seed's ordinary accidents. Each later night has
+  one more break in each vase, up to seven, and 80, 60, 45 and then 35 percent of night 1's time between
+  breaks, rounded down to a tick. Accidents depend only on seed, night and vase.
+- The card about the marks comes only on night 1.
+- A lost piece at once costs a life for each shard still in it, down to zero. The bottom line says how
+  many lives it really took, and a join doesn't cut that short.
+- A whole vase gives a life back when its rewind ends, up to nine.
+- r works, and is offered, only in a rewind or a pause with two lives or more. It costs one.
+- At zero lives the vase is still finished and scored. A win is all 25 vases with a life left.
+- As its rewind ends, a vase earns its percent times the night's number. That's doubled if it's whole and
+  no pat in this try hit a tag marked `! !`, even one that a wall kept from moving.
+- A run is recorded as its last rewind ends, or on leaving with at least one rewind finished. A save that
+  fails isn't tried again.
+- The best five are kept, most points first, and in a tie the earlier stays ahead. They're read when the
+  game starts, and again when a run is recorded.
+- A file that's damaged, or can't be read or written, is left untouched. The last screen says that the
+  run wasn't saved, or standard error does if that screen wasn't reached. The exit status is as usual.
