@@ -67,8 +67,9 @@ knock one off its course, and that the game keeps ticking.
   with color or without.
 - **Marks.** In generated rounds, a pat hits just the piece whose tag is marked, and helps it just
   when that's in square brackets.
-- **Nothing hidden.** Both of the cat's eyes show, pieces are in front of its body, and it has a blank
-  edge without color. Tags are whole, apart and as near as they can be. The first card covers none of these.
+- **Nothing hidden.** Both of the cat's eyes show, and pieces are in front of its body. Without color,
+  its head is whole and its body has a blank edge. Tags are whole, apart and as near as they can be. The
+  first card covers none of these.
 - **Pieces with holes.** After any mix of joins and misses, a new piece starts where its cells were,
   and the cat can reach it by a wall.
 - **A human pace.** The player in src/human.tests sees only the screen, reacts a quarter of a second

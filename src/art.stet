@@ -84,7 +84,7 @@ const head_front = 12
 const head_rows = 4
 
 // Call this after `pieces` are drawn. They stay in front of the cat's body, and go behind its head.
-// Its eyes and its edge against them are faint, so that it stands out where there's no color.
+// Its eyes and its body's edge against them are faint, so that it stands out with no color.
 pub fn draw_cat(
   edit picture: Picture,
   x: Int,
@@ -101,7 +101,8 @@ pub fn draw_cat(
 
   for pixel in figure {
     if in_front.has((pixel.x, pixel.y)) { continue }
-    if pixel.is_eye or neighbors(pixel.x, pixel.y).any(neighbor => in_front.has(neighbor)) {
+    touches_piece = neighbors(pixel.x, pixel.y).any(neighbor => in_front.has(neighbor))
+    if pixel.is_eye or (touches_piece and not pixel.is_head) {
       picture.plot_faintly(pixel.x, pixel.y, pixel.color)
     } else {
       picture.plot(pixel.x, pixel.y, pixel.color)

@@ -273,10 +273,18 @@ test "with no color, the cat has blank eyes, and an edge against the shard that 
   shards = seen.glazed(:jug)
   for spot, _ in shards { expect solid.has(spot) }
   for hair in seen.fur() {
-    expect solid.has(hair) != hair.neighbors().any(next => shards.has(next))
+    is_edge = not is_on_head(hair, seen) and hair.neighbors().any(next => shards.has(next))
+    expect solid.has(hair) != is_edge
   }
 
   expect seen.eyes().count(eye => not solid.has(eye)) == 2
+}
+
+test "with no color, each eye has solid head on both sides, even against a shard" {
+  playing = player.ready_game(0, seed: 3)
+  solid = Sight.new(draw(playing, 1, has_color: false)).blocks()
+  eye = Sight.new(draw(playing, 1)).eyes()[each(0, 1)]
+  expect not solid.has(eye) and eye.neighbors().all(next => solid.has(next))
 }
 
 test "whatever the cat does, pieces show in front of its body and behind its head" (
@@ -310,7 +318,7 @@ fn fallen_pieces(played: Round) -> Set<Spot> {
   spots
 }
 
-// With no color, pieces are whole, and the cat lacks just its eyes and what would touch a piece.
+// With no color, pieces are whole. The cat lacks just its eyes, and its body's edge against them.
 fn expect_cat_apart(take shown: Picture, played: Round) {
   seen = Sight.of(shown)
   shown.remove_color()
@@ -321,7 +329,9 @@ fn expect_cat_apart(take shown: Picture, played: Round) {
   pieces.extend(seen.spots_of([outline_blue]).filter(spot => solid.has(spot)))
   expect solid.has_all(pieces) and seen.eyes().count(eye => not solid.has(eye)) == 2
   for hair in seen.fur() {
-    if hair.neighbors().any(next => pieces.has(next)) {
+    if is_on_head(hair, seen) {
+      expect solid.has(hair)
+    } else if hair.neighbors().any(next => pieces.has(next)) {
       expect not solid.has(hair)
     } else {
       expect solid.has(hair) or hair.neighbors().any(next => is_covered(next, seen))
