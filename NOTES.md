@@ -66,6 +66,7 @@
 - A run is five nights of the five vases. Night 1 has the seed's ordinary accidents. Each later night has
   one more break in each vase, up to seven, and 80, 60, 45 and then 35 percent of night 1's time between
   breaks, rounded down to a tick. Accidents depend only on seed, night and vase.
+- To keep to a human pace, no piece on night 2 is nudged by more than two pats.
 - The card about the marks comes only on night 1.
 - A lost piece at once costs a life for each shard still in it, down to zero. The bottom line says how
   many lives it really took, and a join doesn't cut that short.

@@ -1,7 +1,7 @@
 // A whole game, which is a round for each vase.
 import random
 import ./film
-import ./level { LevelIndex, levels }
+import ./level { LevelIndex, Night, levels }
 import ./repair { Repair }
 import ./round { Move, Round }
 
@@ -28,9 +28,9 @@ pub type Game {
 
 pub fn Game.new(seed: u32) -> Game { Game { seed, round: new_round(seed, 0) } }
 
-fn new_round(seed: u32, index: LevelIndex) -> Round {
-  var rng = random.stream(seed, index)
-  Round.new(levels[index], edit rng)
+fn new_round(seed: u32, index: LevelIndex, night: Night = 1) -> Round {
+  var rng = random.stream(seed, (night - 1) * levels.size + index)
+  Round.new(levels[index].on_night(night), edit rng)
 }
 
 pub fn Game.is_moving(self) -> Bool { @phase is :opening_film(_) | :rewinding | :closing_film(_) }

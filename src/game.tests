@@ -77,10 +77,17 @@ test "the tally has each vase as it was left, and a new game follows it" {
 }
 
 // Lets a few ticks go by first, since nobody starts two tries at just the same instant.
-fn percent_by_hand(index: LevelIndex, seed: u32, late_ticks: Size = 0) -> Int {
-  var game = Game { seed, phase: :rewinding, level_index: index, round: new_round(seed, index) }
+fn percent_by_hand(
+  index: LevelIndex,
+  seed: u32,
+  late_ticks: Size = 0,
+  night: Night = 1,
+  is_retry: Bool = false,
+) -> Int {
+  round = new_round(seed, index, night)
+  var game = Game { seed, phase: :rewinding, level_index: index, round }
   for _ in 0..late_ticks { game.tick() }
-  var person = Human.new(game.round.level.vase)
+  var person = Human.new(game.round.level.vase, is_retry)
   while game.phase is :rewinding {
     if person.next_move(() => screens.draw(game, 1)) is some(move) { game.play(move) }
     game.tick()
@@ -110,6 +117,51 @@ test "a person can mend the accidents that take a leap, or leave no time to cros
 test "a person can mend the accidents in which a pat easily hits the wrong piece" {
   (seed, late_ticks) = each((1049, 0), (1084, 0), (1285, 0), (6509, 0), (6509, 2))
   expect percent_by_hand(3, u32(seed), late_ticks) == 100
+}
+
+fn can_mend_on_night_two(index: LevelIndex, seed: u32) -> Bool {
+  percent_by_hand(index, seed, night: 2) == 100
+    or percent_by_hand(index, seed, late_ticks: 2, night: 2, is_retry: true) == 100
+}
+
+test "on night 2, a person can still make any vase whole, with one retry at most" (
+  index: LevelIndex,
+  seed: u32,
+) {
+  set_time_limit(120s)
+  expect can_mend_on_night_two(index, seed)
+}
+
+test "on night 2, a person can mend the accidents that nudges of three pats would make too hard" {
+  (index, seed) = each((3, 18424), (4, 1352), (4, 3378), (4, 3920))
+  expect can_mend_on_night_two(index, u32(seed))
+}
+
+test "on night 2, a person can mend the accidents that take a well-timed leap" {
+  (index, seed) =
+    each((2, 955), (2, 1290), (2, 1444), (2, 2059), (3, 278), (3, 376), (3, 19097), (4, 9890))
+  expect can_mend_on_night_two(index, u32(seed))
+}
+
+test "on any night, quick hands can make a vase whole, and nothing joins by itself" (
+  night: Night,
+  index: LevelIndex,
+  seed: u32,
+) {
+  var quick = new_round(seed, index, night), idle = copy quick
+  while not quick.is_over() {
+    if player.next_move(quick) is some(move) { quick.play(move) }
+    quick.tick()
+  }
+
+  while not idle.is_over() { idle.tick() }
+  expect quick.repair.percent_saved() == 100
+  expect idle.outcomes.all(outcome => outcome.lost is not none)
+}
+
+test "each night has a new accident, even when it has no more breaks" {
+  cracks = [1, 2, 3, 4, 5].map(night => new_round(3, 4, night).accident.shards)
+  expect Set.of(cracks).size == 5
 }
 
 // Mashes keys through a whole game. For each vase, this gives the tick at which each break was

@@ -16,6 +16,7 @@ const dart_length = 6
 const turn_length = 1
 const pat_length = 4
 const farthest_pat = 10
+const farthest_stretch = 15
 const highest_pat_y = 29
 const tallest_piece = 20
 const head_length = 6
@@ -31,10 +32,13 @@ pub type Human {
   ticks: Size = 0,
   glimpses: Deque<Sight> = Deque(),
   latest: Move? = none,
-  belief: Belief = Belief {},
+  belief: Belief,
 }
 
-pub fn Human.new(design: Vase) -> Human { Human { design } }
+// On a retry, it doesn't make the same mistakes again, but takes more care over its leaps.
+pub fn Human.new(design: Vase, is_retry: Bool = false) -> Human {
+  Human { design, belief: Belief { is_careful: is_retry } }
+}
 
 // Call this once before each tick. It only asks for the screen when it's going to look.
 pub fn Human.next_move(edit self, screen: fn() -> Frame) -> Move? {
@@ -52,11 +56,16 @@ pub fn Human.next_move(edit self, screen: fn() -> Frame) -> Move? {
 
 // How the player thinks that things stand.
 type Belief {
+  is_careful: Bool,
   cat_x: Int = 0,
   facing: Side = :right,
   keys_in_air: Size = 0,
+  is_landing: Bool = false,
   tags: List<Tag> = [],
+  // These are as they were seen, before the latest pat.
+  seen_tags: List<Tag> = [],
   glaze: List<Spot> = [],
+  earlier_glaze: List<Spot> = [],
 }
 
 fn Belief.take_in(edit self, seen: Sight, design: Vase) {
@@ -71,11 +80,14 @@ fn Belief.take_in(edit self, seen: Sight, design: Vase) {
   }
 
   @cat_x = shown_x + overrun * @facing.sign
-  @tags = seen.tags()
-  @glaze = seen.glazed(design).keys()
+  @seen_tags = seen.tags()
+  @tags = @seen_tags
+  @earlier_glaze = replace(edit @glaze, seen.glazed(design).keys())
+  @is_landing = false
 }
 
 fn Belief.allow_for(edit self, move: Move) {
+  @is_landing = @keys_in_air == 1
   @keys_in_air = max(0, @keys_in_air - 1)
   match move {
     :dart(side) => {
@@ -91,23 +103,47 @@ fn Belief.allow_for(edit self, move: Move) {
 }
 
 fn Belief.tag_to_pat(self) -> Size? {
+  // A leap is soon over, so it's worth stretching for the near edge of a piece.
+  reach = if @is_careful and @keys_in_air > 0 { farthest_stretch } else { farthest_pat }
   @tags.find_where(tag => {
-    tag.pats * @facing.sign > 0 and 0 <= (tag.at.x - @cat_x) * @facing.sign <= farthest_pat
+    tag.pats * @facing.sign > 0 and 0 <= (tag.at.x - @cat_x) * @facing.sign <= reach
   })
 }
 
-// The cat may be hiding a low piece, so a leap also takes the sight of a high one. Glaze that's far
-// below a tag is another piece's.
+// The cat may be hiding a low piece, so a leap also takes the sight of a high one.
 fn Belief.is_overhead(self, tag: Tag) -> Bool {
+  bottom_under(tag, @glaze) is some(bottom) and bottom < highest_pat_y
+}
+
+// Allows for a piece's rise or fall, unless it's in reach and the cat's head hides its bottom.
+fn Belief.will_be_overhead(self, tag: Tag) -> Bool {
+  bottom = bottom_under(tag, @glaze) else return false
+  is_by_head = 2 <= (tag.at.x - @cat_x) * @facing.sign <= head_length
+  if is_by_head and tag.text.starts_with("[") and bottom >= highest_pat_y { return false }
+  fall = bottom - (bottom_under(tag, @earlier_glaze) else bottom)
+  bottom + fall < highest_pat_y
+}
+
+// Glaze that's far below a tag is another piece's.
+fn bottom_under(tag: Tag, glaze: [Spot]) -> Int? {
   below =
-    @glaze.filter(spot => (spot.x - tag.at.x).abs() <= 1 and 0 < spot.y - tag.at.y <= tallest_piece)
-  not below.is_empty() and below.all(spot => spot.y < highest_pat_y)
+    glaze.filter(spot => (spot.x - tag.at.x).abs() <= 1 and 0 < spot.y - tag.at.y <= tallest_piece)
+  below.map(spot => spot.y).max()
 }
 
 // Goes for the nearest piece of the most urgent break, and pats others on the way.
 fn Belief.best_move(self) -> Move? {
   if @tag_to_pat() is some(index) {
-    return if @keys_in_air == 0 and @is_overhead(@tags[index]) { :leap } else { :pat }
+    is_high = if @is_careful {
+      @will_be_overhead(@seen_tags[index])
+    } else {
+      @is_overhead(@tags[index])
+    }
+
+    if @keys_in_air > 0 or not is_high { return :pat }
+
+    // The cat can't leap again until it has landed.
+    return if @is_careful and @is_landing { none } else { :leap }
   }
 
   strays = @tags.filter(tag => tag.pats != 0)

@@ -144,6 +144,18 @@ pub fn Repair.is_hole(self, cell: Size) -> Bool {
   @fates[@owners[cell]] is :lost
 }
 
+// Counts the shards that have been lost, alone or as a part of a larger piece.
+pub fn Repair.missed_shard_count(self) -> Size {
+  first_shard = @fates.size / 2
+  List.filled_by(first_shard + 1, n => Piece(first_shard + n)).count(shard => @is_missed(shard))
+}
+
+fn Repair.is_missed(self, piece: Piece) -> Bool {
+  require piece < @fates.size
+
+  @fates[piece] is :lost or (piece != whole_vase and @is_missed(parent(piece)))
+}
+
 // This rounds down, so only a vase with no holes gets 100.
 pub fn Repair.percent_saved(self) -> Int {
   require not @owners.is_empty()

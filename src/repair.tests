@@ -26,3 +26,13 @@ test "a missed shard is a hole for good, and the rest can still be mended" {
   expect repair.join(1, 2) and repair.owners == [0, 0, 3, 0]
   expect repair.is_hole(2) and not repair.is_hole(3) and repair.percent_saved() == 75
 }
+
+test "a lost piece counts for the shards that are still in it, and a hole isn't counted again" {
+  var mending = Repair.new([4, 5, 6, 7, 8], 4)
+  expect mending.missed_shard_count() == 0
+  mending.lose(7)
+  expect mending.join(5, 6) and mending.join(3, 4)
+  expect mending.missed_shard_count() == 1
+  mending.lose(1)
+  expect mending.missed_shard_count() == 3
+}

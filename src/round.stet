@@ -48,6 +48,8 @@ pub type Round {
   pub readonly repair: Repair,
   pub readonly cat: Cat,
   pub readonly outcomes: List<Outcome> = [],
+  // Whether a pat has hit a piece that it didn't help.
+  pub readonly has_fumbled: Bool = false,
   // These have an item for each piece. Holes shift a piece's middle away from its pivot.
   strays: List<Stray>,
   middle_shifts: List<Point>,
@@ -232,6 +234,7 @@ fn Round.pat(edit self) {
   @cat.swipe()
   piece = hit else return
   sign = @cat.facing.sign
+  if not @would_help(piece) { @has_fumbled = true }
 
   // A wall stops the piece, so pats that go nowhere don't have to be undone later.
   next_x = @true_pose(piece).at.x + drift_offset(@drift(piece) + sign).x

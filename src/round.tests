@@ -349,6 +349,27 @@ test "a pat can knock a piece off its course" {
   }
 }
 
+test "a pat that doesn't help is a fumble, even once the vase is whole" {
+  var round = round_in_game(0, 3)
+  for has_fumbled in [false, false, true] {
+    round.play(:pat)
+    expect round.has_fumbled == has_fumbled
+  }
+
+  round.play_neglecting([])
+  expect round.has_fumbled and round.repair.percent_saved() == 100
+}
+
+test "a pat into a wall is a fumble, though the piece stays where it is" {
+  var round = round_of(0, 1)
+  round.line_up(2, each(Side.all))
+  for _ in 0..100 { round.pat() }
+  before = round.drifts()
+  round.has_fumbled = false
+  round.pat()
+  expect round.has_fumbled and round.drifts() == before
+}
+
 test "at the top of a leap, a pat misses a piece that's on the floor" {
   var round = round_in_game(0, 3)
   expect round.target() == 3
@@ -371,11 +392,12 @@ test "a pat hits just the piece whose tag is marked, and helps just if it's in s
 
 // The piece that's hit is the one that hops, since a wall may keep it from going any further.
 fn expect_true_marks(round: Round) {
-  var patted = copy round
+  var patted = Round { ..round, has_fumbled: false }
   patted.play(:pat)
   hit = round.loose_pieces().filter(piece => patted.strays[piece] != round.strays[piece])
   marked = round.marked_tags()
   expect marked.size == hit.size <= 1
+  expect patted.has_fumbled == marked.any(tag => tag.text.starts_with("!"))
   for piece in hit {
     tag = marked[0]
     expect tag.letter == scene.badge(parent(piece), round.level.break_count).0
