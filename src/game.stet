@@ -1,13 +1,15 @@
-// A whole game, which is a round for each vase.
+// A whole game, which is a round for each vase, or in Nine Lives for each vase of each night.
 import random
 import ./film
 import ./level { LevelIndex, Night, levels }
 import ./repair { Repair }
 import ./round { Move, Round }
+import ./run { Run, VaseScore }
 
 // These come in order. A film's phase counts the ticks that it has run for.
 pub type Phase =
   | title
+  | briefing  // Only Nine Lives has this.
   | opening_film(Size)
   | ready  // Time is stopped until the cat's first move.
   | rewinding
@@ -17,12 +19,15 @@ pub type Phase =
   | tally
 
 pub type Game {
-  seed: u32,
+  pub readonly seed: u32,
   pub readonly phase: Phase = :title,
+  pub readonly night: Night = 1,
   pub readonly level_index: LevelIndex = 0,
   pub readonly round: Round,
-  // How each of the earlier vases ended up.
+  // How each of this night's earlier vases ended up.
   pub readonly finished: List<Repair> = [],
+  // This is none in the ordinary game.
+  pub readonly run: Run? = none,
 }
   claim @round.is_up_to_date()
 
@@ -42,16 +47,27 @@ pub fn Game.tick(edit self) {
     } else {
       :opening_film(ticks + 1)
     }
-    :rewinding => {
-      @round.tick()
-      if @round.is_over() { @phase = :closing_film(0) }
-    }
+    :rewinding => @rewind()
     :closing_film(ticks) => @phase = if @has_film_ended(ticks) {
       :score
     } else {
       :closing_film(ticks + 1)
     }
-    :title | :ready | :paused | :score | :tally => {}
+    :title | :briefing | :ready | :paused | :score | :tally => {}
+  }
+}
+
+fn Game.rewind(edit self) {
+  missed_before = @round.repair.missed_shard_count()
+  @round.tick()
+  newly_missed = @round.repair.missed_shard_count() - missed_before
+  if newly_missed > 0 and edit @run is some(run) { run.lose_piece(newly_missed) }
+  if not @round.is_over() { return }
+
+  @phase = :closing_film(0)
+  if edit @run is some(run) {
+    percent = @round.repair.percent_saved()
+    run.finish_vase(VaseScore { night: @night, percent, was_fumbled: @round.has_fumbled })
   }
 }
 
@@ -70,10 +86,16 @@ pub fn Game.toggle_pause(edit self) {
   if @phase is :rewinding { @phase = :paused } else if @phase is :paused { @phase = :rewinding }
 }
 
+pub fn Game.choose_nine_lives(edit self) {
+  if @phase is not :title { return }
+  @run = Run.new()
+  @phase = :briefing
+}
+
 // Goes on to whatever is next, which skips a film.
 pub fn Game.go_on(edit self) {
   match @phase {
-    :title => @phase = :opening_film(0)
+    :title | :briefing => @phase = :opening_film(0)
     :opening_film(_) => @phase = :ready
     :ready | :rewinding | :paused => @phase = :rewinding
     :closing_film(_) => @phase = :score
@@ -84,18 +106,34 @@ pub fn Game.go_on(edit self) {
 
 fn Game.next_vase(edit self) {
   @finished.push(@round.repair)
-  @level_index = LevelIndex.of(@level_index + 1) else {
+  next_index = LevelIndex.of(@level_index + 1)
+  goes_on = if @run is some(run) { run.goes_on() } else { next_index is not none }
+  if not goes_on {
     @phase = :tally
     return
   }
 
-  @round = new_round(@seed, @level_index)
+  if next_index is some(index) {
+    @level_index = index
+  } else {
+    @night += 1
+    @level_index = 0
+    @finished.clear()
+  }
+
+  @round = new_round(@seed, @level_index, @night)
   @phase = :opening_film(0)
+}
+
+pub fn Game.can_retry(self) -> Bool {
+  run = @run else return @phase is not :title | :tally
+  @phase is :rewinding | :paused and run.can_afford_retry()
 }
 
 // Starts the same accident's rewind again.
 pub fn Game.retry(edit self) {
-  if @phase is :title | :tally { return }
-  @round = new_round(@seed, @level_index)
+  if not @can_retry() { return }
+  if edit @run is some(run) { run.pay_for_retry() }
+  @round = new_round(@seed, @level_index, @night)
   @phase = :ready
 }

@@ -1,3 +1,4 @@
+import ./breaks { is_within }
 import ./human { Human }
 import ./player
 import ./screens
@@ -201,4 +202,172 @@ test "a seed and its moves give the accidents, joins and scores that they always
     "263+ 489+ 701-5 703+ 961-1 15%",
     "407-13 506+ 647-10 683+ 767-7 950+ 1127-2 24%",
   ]
+}
+
+fn Game.the_run(self) -> Run { @run else panic("this is the ordinary game") }
+
+fn Game.lives(self) -> Int { @the_run().lives }
+
+fn Game.points(self) -> Int { @the_run().points() }
+
+fn Game.wait_for_outcome(edit self) {
+  settled = @round.outcomes.size
+  while @round.outcomes.size == settled { @tick() }
+}
+
+test "with no pats, a run ends after the score card of the vase that took the last life" {
+  var game = player.nine_lives(24)
+  for (percent, lives, points) in [(33, 7, 33), (25, 4, 58), (21, 0, 79)] {
+    player.sit_through(edit game)
+    expect game.phase is :closing_film(_) and game.round.repair.percent_saved() == percent
+    expect game.lives() == lives and game.points() == points
+    game.watch()
+    expect game.phase is :score
+    game.go_on()
+  }
+
+  expect game.phase is :tally and game.finished.size == 3 and not game.the_run().is_won()
+  game.go_on()
+  expect game == Game.new(25)
+}
+
+test "each miss costs its lives at once" {
+  var game = player.nine_lives(24)
+  player.start_rewind(edit game)
+  for lives in [8, 7] {
+    game.wait_for_outcome()
+    expect game.lives() == lives
+  }
+}
+
+test "a joined piece that's lost costs a life for each of its shards" {
+  var game = player.nine_lives(24)
+  player.start_rewind(edit game)
+  while game.round.outcomes.is_empty() {
+    if player.next_move(game.round) is some(move) { game.play(move) }
+    game.tick()
+  }
+
+  expect game.lives() == 9 and game.round.drift(1) == 2 and game.round.drift(2) == 0
+  game.wait_for_outcome()
+  expect game.lives() == 7
+  game.watch()
+  expect game.lives() == 7 and game.points() == 33
+}
+
+// The third pat hits a piece that's on course.
+fn fumbled_run() -> Game {
+  var game = player.nine_lives(3)
+  player.start_rewind(edit game)
+  for _ in 0..3 { game.play(:pat) }
+  game
+}
+
+test "a whole vase isn't doubled after a fumble" {
+  var game = fumbled_run()
+  player.mend(edit game)
+  expect game.points() == 100 and game.lives() == 9
+}
+
+test "a retry costs one life and forgets the fumble, and there's none outside the rewind" {
+  var game = fumbled_run()
+  if each(true, false) { game.toggle_pause() }
+  for _ in 0..2 {
+    game.retry()
+    expect game.phase is :ready and game.lives() == 8
+  }
+
+  player.mend(edit game)
+  for _ in ["closing film", "score card", "opening film"] {
+    before = copy game
+    game.retry()
+    expect game == before and game.points() == 200 and game.lives() == 9
+    game.go_on()
+  }
+}
+
+test "lives stay lost after a retry, each try pays for its shards, and the last life buys none" {
+  var game = player.nine_lives(24)
+  for lives in [7, 5, 3, 1] {
+    player.start_rewind(edit game)
+    game.wait_for_outcome()
+    game.retry()
+    expect game.phase is :ready and game.lives() == lives
+  }
+
+  game.go_on()
+  game.retry()
+  expect game.phase is :rewinding and game.lives() == 1
+}
+
+test "clean paws on all 25 vases win with 15000 points, and a retry changes no accident" {
+  var game = player.nine_lives(24)
+  for night in 1..=5 {
+    for index in 0..5 {
+      player.start_rewind(edit game)
+      expect game.night == night and game.level_index == index and game.finished.size == index
+      if night == 1 { expect game.round == player.ready_game(index, 24).round }
+      dealt = game.round
+      game.retry()
+      expect game.round == dealt
+      player.mend(edit game)
+    }
+  }
+
+  for _ in 0..2 { game.go_on() }
+  expect game.phase is :tally and game.finished.size == 5
+  expect game.the_run().is_won() and game.points() == 15000
+}
+
+// This goes by the misses that the player was told of, and doesn't ask the Repair.
+fn shards_told_lost(round: Round) -> Size {
+  Set.of(round.accident.shards).count(shard => {
+    round.outcomes.any(outcome => outcome.lost is some(piece) and is_within(shard, piece))
+  })
+}
+
+type SloppyPace = Size where 3 <= it <= 18
+
+test "whatever keys are pressed, lives and points match a plain account of the run" (
+  seed: u32,
+  ticks_per_key: SloppyPace,
+) {
+  set_time_limit(120s)
+  var game = player.nine_lives(seed), rng = random.new(seed)
+  var lives_at_start = 9, points = 0, vases = 0
+  while lives_at_start > 0 and vases < 25 {
+    player.start_rewind(edit game)
+    var lives = lives_at_start, is_clean = true
+    while game.phase is not :closing_film(_) {
+      expect game.lives() == lives and game.points() == points
+      if rng.chance(0.01) { game.toggle_pause() }
+      if rng.chance(0.002) {
+        if lives >= 2 and game.phase is not :ready {
+          (lives_at_start, is_clean) = (lives - 1, true)
+        }
+
+        game.retry()
+      }
+
+      move = if rng.chance(0.01) { Move.pat } else { player.next_move(game.round) else Move.leap }
+      if move is :pat and game.round.target() is some(hit) and not game.round.would_help(hit) {
+        is_clean = false
+      }
+
+      game.play(move)
+      for _ in 0..ticks_per_key { game.tick() }
+      lives = max(0, lives_at_start - shards_told_lost(game.round))
+    }
+
+    is_whole = shards_told_lost(game.round) == 0
+    earned = game.round.repair.percent_saved() * (vases / 5 + 1)
+    points += if is_whole and is_clean { 2 * earned } else { earned }
+    lives_at_start = if is_whole and lives < 9 { lives + 1 } else { lives }
+    vases += 1
+    game.watch()
+    game.go_on()
+    expect game.lives() == lives_at_start and game.points() == points
+  }
+
+  expect game.phase is :tally and game.the_run().is_won() == (lives_at_start > 0)
 }

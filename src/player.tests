@@ -16,6 +16,32 @@ pub fn ready_game(index: LevelIndex, seed: u32) -> Game {
   playing
 }
 
+// Stops at the card that begins a run.
+pub fn nine_lives(seed: u32) -> Game {
+  var playing = Game.new(seed)
+  playing.choose_nine_lives()
+  playing
+}
+
+pub fn start_rewind(edit playing: Game) {
+  while playing.phase is not :rewinding { playing.go_on() }
+}
+
+// Goes on to the next rewind, and lets it end without a move.
+pub fn sit_through(edit playing: Game) {
+  start_rewind(edit playing)
+  while playing.phase is :rewinding { playing.tick() }
+}
+
+// Goes on to the next rewind, and plays it to its end with a key at every tick.
+pub fn mend(edit playing: Game) {
+  start_rewind(edit playing)
+  while playing.phase is :rewinding {
+    if next_move(playing.round) is some(move) { playing.play(move) }
+    playing.tick()
+  }
+}
+
 // Goes for the most urgent piece that's off course, gets behind it and pats it.
 pub fn next_move(playing: Round) -> Move? {
   pieces = playing.loose_pieces()

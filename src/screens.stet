@@ -21,7 +21,7 @@ pub fn largest_scale(columns: Size, rows: Size) -> Size? {
 pub fn draw(playing: Game, scale: Size, has_color: Bool = true) -> Frame {
   var frame = Frame.new((room.width * scale, room_rows * scale + text_rows))
   hud.put_line(edit frame, 0, heading(playing), time_sign(playing))
-  if playing.phase is :title | :tally {
+  if playing.phase is :title | :briefing | :tally {
     hud.put_line(edit frame, 1, "", "")
   } else {
     hud.put_timeline(edit frame, 1, playing.round, shown_time(playing))
@@ -38,13 +38,13 @@ fn shown_time(playing: Game) -> F64 {
   match playing.phase {
     :opening_film(ticks) | :closing_film(ticks) => film.time_after(ticks)
     :ready | :rewinding | :paused => playing.round.time()
-    :title | :score | :tally => film.start_time
+    :title | :briefing | :score | :tally => film.start_time
   }
 }
 
 fn picture_of(playing: Game) -> Picture {
   var picture = match playing.phase {
-    :title | :opening_film(_) | :closing_film(_) | :score =>
+    :title | :briefing | :opening_film(_) | :closing_film(_) | :score =>
       scene.forward(playing.round, shown_time(playing))
     :ready | :rewinding | :paused => scene.backward(playing.round)
     :tally => scene.collection(playing.finished)
@@ -52,6 +52,7 @@ fn picture_of(playing: Game) -> Picture {
 
   match playing.phase {
     :title => add_card(edit picture, 55, 25, story)
+    :briefing => add_card(edit picture, 40, 20, nine_lives_rules)
     :ready if playing.level_index == 0 => add_card(edit picture, 40, 8, instructions)
     :score => {
       percent = playing.round.repair.percent_saved()
@@ -86,6 +87,22 @@ const story = """
   Press Enter to do what you must.
   """
 
+const nine_lives_rules = """
+  NINE LIVES
+
+  The humans are away for five nights, and each night has five vases.
+  Every night they break into more pieces, and you have less time.
+
+  You have nine lives. Each shard that you lose costs one, and a whole
+  vase gives one back. In a rewind, r starts it again for one life.
+  Finish all 25 vases with a life left to win.
+
+  A vase earns its percent times the night's number, in points.
+  Clean paws double that: make it whole, and pat no tag marked ! !.
+
+  Press Enter to begin.
+  """
+
 const instructions = """
   The shards have been nudged off course. Get behind each one and pat it
   with Space, once for each arrow on its tag. Space hits the marked tag:
@@ -113,7 +130,7 @@ fn time_sign(playing: Game) -> Str {
     :ready => "READY"
     :paused => "PAUSED"
     :rewinding => if playing.round.is_hurrying() { "<<<< REWIND" } else { "<< REWIND" }
-    :title | :score | :tally => ""
+    :title | :briefing | :score | :tally => ""
   }
 }
 
@@ -123,12 +140,13 @@ fn caption(playing: Game) -> Text {
     :ready => "Move to start."
     :rewinding | :paused => hud.advice(playing.round)
     :closing_film(_) => "The accident, as you repaired it."
-    :title | :score | :tally => ""
+    :title | :briefing | :score | :tally => ""
   }
 }
 
 table keys(phase: Phase) -> Str {
   :title                               => "Enter start  q quit"
+  :briefing                            => "Enter begin  q quit"
   :opening_film(_) or :closing_film(_) => "Enter skip  q quit"
   :ready or :rewinding                 => "←→ dart  ↑ leap  Space pat  p pause  q quit"
   :paused                              => "p go on  r retry  q quit"
