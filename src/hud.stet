@@ -56,3 +56,12 @@ pub fn advice(playing: Round) -> Text {
   if playing.is_hurrying() { return "All on course." }
   "The {badge(next, break_count).0} pieces must meet next."
 }
+
+// In a run, what the latest miss has cost comes before any other news.
+pub fn advice_in_run(playing: Round, latest_cost: Int) -> Text {
+  miss = playing.outcomes.last_where(
+    outcome => outcome.lost is not none and outcome.age < news_ticks
+  ) else return advice(playing)
+  letter = badge(miss.broken, playing.level.break_count).0
+  "Too late! {letter} costs {latest_cost.with_noun("life", "lives")}."
+}

@@ -35,3 +35,16 @@ test "a mended break is reported" {
 
   expect advice(playing) == "Clink! A is mended." and timeline(playing).contains("A✓")
 }
+
+test "in a run, a join just after a miss doesn't hide what that cost" {
+  var playing = player.ready_game(4, seed: 3).round
+  for move in player.mashed_keys(3)[..1009] {
+    playing.play(move)
+    playing.tick()
+  }
+
+  expect advice(playing) == "Clink! G is mended."
+  expect advice_in_run(playing, 2) == "Too late! F costs 2 lives."
+  for _ in 0..news_ticks { playing.tick() }
+  expect advice_in_run(playing, 2) == "Up it goes!"
+}

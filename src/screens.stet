@@ -6,6 +6,7 @@ import ./hud
 import ./level { levels }
 import ./picture { Picture, ink }
 import ./room
+import ./run { Run }
 import ./scene
 
 // There are two rows of text above the room, and one below it.
@@ -30,7 +31,7 @@ pub fn draw(playing: Game, scale: Size, has_color: Bool = true) -> Frame {
   var picture = picture_of(playing)
   if not has_color { picture.remove_color() }
   frame.put_frame(0, 2, picture.to_frame(scale))
-  hud.put_line(edit frame, frame.rows - 1, caption(playing), keys(playing.phase))
+  hud.put_line(edit frame, frame.rows - 1, caption(playing), keys(playing))
   frame
 }
 
@@ -44,29 +45,21 @@ fn shown_time(playing: Game) -> F64 {
 
 fn picture_of(playing: Game) -> Picture {
   var picture = match playing.phase {
-    :title | :briefing | :opening_film(_) | :closing_film(_) | :score =>
+    :title | :opening_film(_) | :closing_film(_) | :score =>
       scene.forward(playing.round, shown_time(playing))
     :ready | :rewinding | :paused => scene.backward(playing.round)
-    :tally => scene.collection(playing.finished)
+    :briefing | :tally => scene.collection(playing.finished)
   }
 
   match playing.phase {
-    :title => add_card(edit picture, 55, 25, story)
-    :briefing => add_card(edit picture, 40, 20, nine_lives_rules)
-    :ready if playing.level_index == 0 => add_card(edit picture, 40, 8, instructions)
-    :score => {
-      percent = playing.round.repair.percent_saved()
-      add_card(edit picture, 54, 24, "You saved {percent}% of the vase.\n{remark(percent)}")
-    }
-    :tally => {
-      whole = playing.finished.count(mending => mending.percent_saved() == 100)
-      ending = if whole == levels.size { "Who's a good cat?" } else { "Blame the dog." }
-      add_card(
-        edit picture,
-        46,
-        28,
-        "The humans are home.\nThey find {whole} of {levels.size} vases whole. {ending}",
-      )
+    :title => add_card(edit picture, 55, 25, "{story}\n\nSeed {playing.seed}")
+    :briefing => add_card(edit picture, 40, 14, nine_lives_rules)
+    :ready if playing.night == 1 and playing.level_index == 0 =>
+      add_card(edit picture, 40, 8, instructions)
+    :score => add_card(edit picture, 54, 24, score_card(playing))
+    :tally => match playing.run {
+      some(run) => add_card(edit picture, 48, 32, last_card(run))
+      none => add_card(edit picture, 46, 28, tally_card(playing))
     }
     else => {}
   }
@@ -85,6 +78,7 @@ const story = """
   You are a cat, and it is right there.
   Luckily, time can be wound back.
   Press Enter to do what you must.
+  Press n for Nine Lives, a long run.
   """
 
 const nine_lives_rules = """
@@ -112,6 +106,40 @@ const instructions = """
   half the vase, and often needs a pat in mid-leap: press ↑, then Space.
   """
 
+fn score_card(playing: Game) -> Text {
+  percent = playing.round.repair.percent_saved()
+  verdict = "You saved {percent}% of the vase.\n{remark(percent)}"
+  run = playing.run else return verdict
+  score = run.scores.last() else panic("a vase is scored as its rewind ends")
+  (praise, factor) = if score.has_clean_paws() {
+    ("Clean paws count double!\n", " × 2")
+  } else {
+    ("", "")
+  }
+
+  """
+    {verdict}
+
+    {praise}{score.percent} × night {score.night}{factor} = {score.points()} points
+    That makes {run.points()} in all.
+    """
+}
+
+fn tally_card(playing: Game) -> Text {
+  whole = playing.finished.count(mending => mending.percent_saved() == 100)
+  ending = if whole == levels.size { "Who's a good cat?" } else { "Blame the dog." }
+  """
+    The humans are home.
+    They find {whole} of {levels.size} vases whole. {ending}
+    Seed {playing.seed}
+    """
+}
+
+fn last_card(run: Run) -> Text {
+  verdict = if run.is_won() { "You won! Who's a good cat?" } else { "You lost. No lives are left." }
+  "{verdict}\nYou made {run.points()} points."
+}
+
 table remark(percent: Int) -> Str {
   100     => "Not a scratch. What accident?"
   80..=99 => "Turn that side to the wall."
@@ -120,8 +148,10 @@ table remark(percent: Int) -> Str {
 }
 
 fn heading(playing: Game) -> Text {
-  if playing.phase is :title | :tally { return "Unbreak the Vase" }
-  "Vase {playing.level_index + 1} of {levels.size}: {playing.round.level.vase.title}"
+  if playing.phase is :title | :briefing | :tally { return "Unbreak the Vase" }
+  vase = "Vase {playing.level_index + 1} of {levels.size}: {playing.round.level.vase.title}"
+  run = playing.run else return vase
+  "Night {playing.night}  {vase}  Lives {run.lives}  Points {run.points()}"
 }
 
 fn time_sign(playing: Game) -> Str {
@@ -138,13 +168,29 @@ fn caption(playing: Game) -> Text {
   match playing.phase {
     :opening_film(_) => if shown_time(playing) < 0.0 { "It's so near the edge." } else { "Oops." }
     :ready => "Move to start."
-    :rewinding | :paused => hud.advice(playing.round)
+    :rewinding | :paused => match playing.run {
+      some(run) => hud.advice_in_run(playing.round, run.latest_cost)
+      none => hud.advice(playing.round)
+    }
     :closing_film(_) => "The accident, as you repaired it."
     :title | :briefing | :score | :tally => ""
   }
 }
 
-table keys(phase: Phase) -> Str {
+fn keys(playing: Game) -> Str {
+  if playing.run is none { return usual_keys(playing.phase) }
+  keys_in_run(playing.phase, playing.can_retry())
+}
+
+table keys_in_run(phase: Phase, can_retry: Bool) -> Str {
+  :rewinding | true  => "←→↑ move  Space pat  p pause  r retry  q quit"
+  :paused    | true  => "p go on  r retry for a life  q quit"
+  :paused    | false => "p go on  q quit"
+  :score     | _     => "Enter go on  q quit"
+  _          | _     => usual_keys(phase)
+}
+
+table usual_keys(phase: Phase) -> Str {
   :title                               => "Enter start  q quit"
   :briefing                            => "Enter begin  q quit"
   :opening_film(_) or :closing_film(_) => "Enter skip  q quit"

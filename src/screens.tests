@@ -378,3 +378,22 @@ fn expect_solid_pieces(played: Round) {
     expect solid.has(spot) or is_hidden(spot, seen)
   }
 }
+
+test "a run's score cards leave each vase in sight, and its last screen has just that night's" {
+  var playing = player.nine_lives(24), rounds = List<Round>()
+  for pace in [Pace.steady, :steady, :steady, :steady, :steady, :idle, :idle, :idle] {
+    playing.rewind_at(pace)
+    rounds.push(playing.round)
+    playing.go_on()
+    expect_on_shelf(playing)
+  }
+
+  playing.go_on()
+  last = draw(playing, 1)
+  for index, played in rounds[5..] {
+    expect Sight.new(last).glazed(played.level.vase) == expected_vase(played, 16 * index)
+    expect_colorless_vase(playing, played, 16 * index)
+  }
+
+  expect last.text().count("%") == 3 and last.text().contains("You lost.")
+}

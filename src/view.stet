@@ -29,6 +29,7 @@ pub fn show(edit playing: Game, has_color: Bool = true) {
     }
 
     if is_pressed(:enter) { playing.go_on() }
+    if is_pressed(:char('n')) { playing.choose_nine_lives() }
     if is_pressed(:char('p')) { playing.toggle_pause() }
     if is_pressed(:char('r')) { playing.retry() }
     if playing.is_moving() and ui.every("tick", tick) { playing.tick() }

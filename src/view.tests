@@ -248,3 +248,98 @@ test "the first card explains the marks, and the pat in mid-leap" {
   var screen = Screen.ready(0, seed: 3)
   expect screen.text().contains(each("[ ]", "! !", "half the vase", "pat in mid-leap"))
 }
+
+fn Screen.of(take playing: Game) -> Screen { Screen { session: ui.Session.new((80, 24)), playing } }
+
+fn Screen.line(edit self, row: Size) -> Text { @text().lines()[row].words().list().join(" ") }
+
+test "the title shows the seed, and n leads by a card to the first night" {
+  var screen = Screen { ..Screen.of(Game.new(24)), has_color: each(true, false) }
+  expect screen.text().contains("Seed 24") and screen.text().contains("n for Nine Lives")
+  screen.press(each("n", "N"))
+  expect screen.text().contains("NINE LIVES") and screen.text().contains("Press Enter to begin.")
+  screen.press("\r\r")
+  expect screen.line(0) == "Night 1 Vase 1 of 5: The kitchen jug Lives 9 Points 0 READY"
+}
+
+test "n does nothing once a game has begun" {
+  for playing in every_phase()[1..] {
+    var screen = Screen.of(playing)
+    screen.press("n")
+    expect screen.playing == playing
+  }
+}
+
+test "the ordinary game scores as ever, shows no lives, and ends with its seed" {
+  var screen = Screen.of(Game.new(24))
+  for percent in [33, 25, 21, 18, 12] {
+    player.sit_through(edit screen.playing)
+    screen.press("\r")
+    shown = screen.text().lower_ascii()
+    expect shown.contains("saved {percent}%")
+    expect not shown.contains("lives") and not shown.contains("points")
+  }
+
+  screen.press("\r")
+  expect screen.text().contains("0 of 5 vases") and screen.text().contains("Seed 24")
+}
+
+test "the top and bottom lines tell of lost lives at once" {
+  var screen = Screen.of(player.nine_lives(24))
+  screen.press("\r\r\r")
+  while screen.playing.round.outcomes.is_empty() { screen.playing.tick() }
+  expect screen.line(0).ends_with("Lives 8 Points 0 << REWIND")
+  expect screen.line(23).starts_with("Too late! A costs 1 life. ←")
+}
+
+test "all through a run, r is offered just when it works" {
+  var playing = player.nine_lives(24), offers = Set<Bool>()
+  while playing.phase is not :title {
+    for keys in ["", "p"] {
+      var screen = Screen.of(playing)
+      screen.press(keys)
+      (before, is_offered) = (copy screen.playing, screen.line(23).contains("r retry"))
+      screen.press("r")
+      expect is_offered == (screen.playing != before)
+      if playing.phase is :rewinding { offers.add(is_offered) }
+    }
+
+    if playing.phase is :rewinding {
+      for _ in 0..60 { playing.tick() }
+    } else {
+      playing.go_on()
+    }
+  }
+
+  expect offers.size == 2
+}
+
+test "a run's score card shows the sum, with clean paws only if they were" {
+  (keys, sum) = each(("", "100 × night 1 × 2 = 200 points"), ("   ", "100 × night 1 = 100 points"))
+  var screen = Screen.of(player.nine_lives(3))
+  screen.press("\r\r{keys}")
+  player.mend(edit screen.playing)
+  screen.press("\r")
+  expect screen.text().contains(sum) and screen.text().contains("Clean paws") == keys.is_empty()
+}
+
+test "the top line fits all the way to a win, and only night 1 explains the marks" {
+  var screen = Screen.of(player.nine_lives(24)), points = 0
+  for number in 0..25 {
+    while screen.playing.phase is not :ready { screen.press("\r") }
+    expect screen.text().contains("pat in mid-leap") == (number == 0)
+    while not screen.playing.round.is_hurrying() {
+      if player.next_move(screen.playing.round) is some(move) { screen.playing.play(move) }
+      screen.playing.tick()
+    }
+
+    (night, title) = (number / 5 + 1, screen.playing.round.level.vase.title)
+    expect screen.line(0)
+      == "Night {night} Vase {number % 5 + 1} of 5: {title} Lives 9 Points {points} <<<< REWIND"
+    player.mend(edit screen.playing)
+    points += 200 * night
+  }
+
+  screen.press("\r\r")
+  expect screen.text().contains("You won!") and screen.text().contains("You made 15000 points.")
+}
