@@ -1,0 +1,51 @@
+// The file that the best runs are kept in.
+import io
+import settings
+import ./best { Best, Entry }
+
+pub type ScoreFile = named(Path) | usual
+
+pub type Damaged {}
+
+pub Damaged is Shown {
+  fn text(self) -> LogLine { "the scores file is damaged" }
+}
+
+// Five runs take 100 bytes at most, so a huge file that was named by mistake needn't be read.
+const max_bytes = 65_536
+
+// The screen is frozen during a save, so it doesn't wait forever for a game that has been stopped.
+const wait_for_turn = 3s
+
+pub fn ScoreFile.read(self) -> Best {
+  saved = io.read(@path(), max_bytes) catch io.Error { reason: :missing, .. } { [] }
+  Best.decode(saved) else fail Damaged {}
+}
+
+// Returns the best runs, with any that other games have added, and this one's position among them.
+pub fn ScoreFile.add(self, entry: Entry) -> (Best, Size?) {
+  if self is :usual { io.make_folders(usual_folder()) }
+  var best = Best.new(), place: Size? = none
+  io.update(@path(), max_bytes, wait_for_turn, contents => {
+    saved = contents else []
+    best = Best.decode(saved) else fail Damaged {}
+    place = best.add(entry)
+    if place is none { copy saved } else { best.encode() }
+  })
+
+  (best, place)
+}
+
+fn ScoreFile.path(self) -> Path {
+  match self {
+    :named(path) => path
+    :usual => "{usual_folder()}/scores"
+  }
+}
+
+fn usual_folder() -> Path {
+  settings.path("XDG_DATA_HOME/unbreak")
+    else settings.path("LOCALAPPDATA/unbreak")
+    else settings.path("HOME/.local/share/unbreak")
+    else fail settings.invalid("HOME", "it isn't set")
+}
