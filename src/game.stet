@@ -1,5 +1,6 @@
 // A whole game, which is a round for each vase, or in Nine Lives for each vase of each night.
 import random
+import ./best { Best, Entry }
 import ./film
 import ./level { LevelIndex, Night, levels }
 import ./repair { Repair }
@@ -18,6 +19,12 @@ pub type Phase =
   | score
   | tally
 
+// What came of recording a run.
+pub type Record =
+  | pending
+  | ranked(Size?)  // It has this position among the best, or none if five stand ahead of it.
+  | unsaved(Text)  // This says why.
+
 pub type Game {
   pub readonly seed: u32,
   pub readonly phase: Phase = :title,
@@ -28,10 +35,14 @@ pub type Game {
   pub readonly finished: List<Repair> = [],
   // This is none in the ordinary game.
   pub readonly run: Run? = none,
+  pub readonly record: Record = :pending,
+  pub readonly best: Best = Best.new(),
 }
   claim @round.is_up_to_date()
 
-pub fn Game.new(seed: u32) -> Game { Game { seed, round: new_round(seed, 0) } }
+pub fn Game.new(seed: u32, take best: Best = Best.new()) -> Game {
+  Game { seed, round: new_round(seed, 0), best }
+}
 
 fn new_round(seed: u32, index: LevelIndex, night: Night = 1) -> Round {
   var rng = random.stream(seed, (night - 1) * levels.size + index)
@@ -100,7 +111,7 @@ pub fn Game.go_on(edit self) {
     :ready | :rewinding | :paused => @phase = :rewinding
     :closing_film(_) => @phase = :score
     :score => @next_vase()
-    :tally => self = Game.new(@seed +% 1)
+    :tally => self = Game.new(@seed +% 1, @best)
   }
 }
 
@@ -137,3 +148,22 @@ pub fn Game.retry(edit self) {
   @round = new_round(@seed, @level_index, @night)
   @phase = :ready
 }
+
+// Returns what would be recorded if the player left now.
+pub fn Game.unrecorded_run(self) -> Entry? {
+  run = try @run
+  if @record is not :pending or run.scores.is_empty() { return none }
+  Entry { points: run.points(), vases: run.scores.size, seed: @seed }
+}
+
+// Returns whether a run's last rewind has ended, and it has yet to be recorded.
+pub fn Game.is_record_due(self) -> Bool {
+  @record is :pending and @phase is :closing_film(_) and @run is some(run) and not run.goes_on()
+}
+
+pub fn Game.note_ranked(edit self, best: Best, place: Size?) {
+  @best = best
+  @record = :ranked(place)
+}
+
+pub fn Game.note_unsaved(edit self, reason: Str) { @record = :unsaved(reason) }

@@ -314,9 +314,11 @@ test "clean paws on all 25 vases win with 15000 points, and a retry changes no a
     }
   }
 
+  expect game.is_record_due()
   for _ in 0..2 { game.go_on() }
   expect game.phase is :tally and game.finished.size == 5
   expect game.the_run().is_won() and game.points() == 15000
+  expect game.unrecorded_run() == Entry { points: 15000, vases: 25, seed: 24 }
 }
 
 // This goes by the misses that the player was told of, and doesn't ask the Repair.
@@ -370,4 +372,20 @@ test "whatever keys are pressed, lives and points match a plain account of the r
   }
 
   expect game.phase is :tally and game.the_run().is_won() == (lives_at_start > 0)
+}
+
+test "a run is due to be recorded as its last rewind ends, and not as its last life goes" {
+  var game = player.nine_lives(24)
+  for _ in 0..2 { player.sit_through(edit game) }
+  expect not game.is_record_due()
+  player.start_rewind(edit game)
+  while game.phase is :rewinding {
+    expect not game.is_record_due()
+    expect game.unrecorded_run() == Entry { points: 58, vases: 2, seed: 24 }
+    game.tick()
+  }
+
+  expect game.is_record_due() and game.unrecorded_run() == Entry { points: 79, vases: 3, seed: 24 }
+  if each(true, false) { game.note_ranked(Best.new(), none) } else { game.note_unsaved("why") }
+  expect not game.is_record_due() and game.unrecorded_run() is none
 }

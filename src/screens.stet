@@ -52,13 +52,13 @@ fn picture_of(playing: Game) -> Picture {
   }
 
   match playing.phase {
-    :title => add_card(edit picture, 55, 25, "{story}\n\nSeed {playing.seed}")
+    :title => add_card(edit picture, 55, 25, title_card(playing))
     :briefing => add_card(edit picture, 40, 14, nine_lives_rules)
     :ready if playing.night == 1 and playing.level_index == 0 =>
       add_card(edit picture, 40, 8, instructions)
     :score => add_card(edit picture, 54, 24, score_card(playing))
     :tally => match playing.run {
-      some(run) => add_card(edit picture, 48, 32, last_card(run))
+      some(run) => add_card(edit picture, 48, 32, last_card(playing, run))
       none => add_card(edit picture, 46, 28, tally_card(playing))
     }
     else => {}
@@ -106,6 +106,11 @@ const instructions = """
   half the vase, and often needs a pat in mid-leap: press ↑, then Space.
   """
 
+fn title_card(playing: Game) -> Text {
+  best = playing.best.entries.first().map(entry => "   Best score {entry.points}") else ""
+  "{story}\n\nSeed {playing.seed}{best}"
+}
+
 fn score_card(playing: Game) -> Text {
   percent = playing.round.repair.percent_saved()
   verdict = "You saved {percent}% of the vase.\n{remark(percent)}"
@@ -135,9 +140,18 @@ fn tally_card(playing: Game) -> Text {
     """
 }
 
-fn last_card(run: Run) -> Text {
+fn last_card(playing: Game, run: Run) -> Text {
   verdict = if run.is_won() { "You won! Who's a good cat?" } else { "You lost. No lives are left." }
-  "{verdict}\nYou made {run.points()} points."
+  warning = if playing.record is :unsaved(_) { " This run wasn't saved." } else { "" }
+  var card = "{verdict}\nYou made {run.points()} points.{warning}"
+  if not playing.best.entries.is_empty() { card.add("\nBest  Points  Vases        Seed") }
+  for place, entry in playing.best.entries {
+    columns = [(place + 1, 4), (entry.points, 8), (entry.vases, 7), (Int(entry.seed), 12)]
+    card.add("\n" + columns.map(((number, width)) => "{number}".pad_start(width)).join(""))
+    if playing.record == :ranked(place) { card.add("  < this run") }
+  }
+
+  card
 }
 
 table remark(percent: Int) -> Str {

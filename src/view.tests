@@ -1,4 +1,5 @@
 // A Session runs the view with no terminal.
+import ./best { Best }
 import ./level { LevelIndex }
 import ./player
 import ./room
@@ -342,4 +343,36 @@ test "the top line fits all the way to a win, and only night 1 explains the mark
 
   screen.press("\r\r")
   expect screen.text().contains("You won!") and screen.text().contains("You made 15000 points.")
+}
+
+// Stops as the last rewind ends, with 79 points.
+fn lost_run(best: Best) -> Game {
+  var playing = Game.new(24, best)
+  playing.choose_nine_lives()
+  for _ in 0..3 { player.sit_through(edit playing) }
+  playing
+}
+
+fn best_of(text: Str) -> Best { Best.decode(text) else panic("it's damaged") }
+
+test "the last screen lists the five below the vases, and marks this run but not its twin" {
+  var screen = Screen { ..Screen.of(lost_run(Best.new())), has_color: each(true, false) }
+  screen.playing.note_ranked(best_of("15000 25 4294967295\n500 4 2\n79 3 24\n79 3 24\n60 2 8"), 3)
+  screen.press("\r\r")
+  expect screen.line(12) == "33% 25% 21%"
+  rows = ["1 15000 25 4294967295", "2 500 4 2", "3 79 3 24", "4 79 3 24 < this run", "5 60 2 8"]
+  for index, row in rows { expect screen.line(17 + index).ends_with(row) }
+  expect not screen.text().contains("wasn't saved")
+  screen.press("\r")
+  expect screen.text().contains("Seed 25   Best score 15000")
+}
+
+test "a run that wasn't saved isn't listed, and doesn't become the best score" {
+  var screen = Screen.of(lost_run(Best.new()))
+  screen.playing.note_unsaved("the disk is full")
+  screen.press("\r\r")
+  expect screen.text().contains("You made 79 points. This run wasn't saved.")
+  expect not screen.text().contains("Best")
+  screen.press("\r")
+  expect screen.text().contains("Seed 25") and not screen.text().contains("Best")
 }
