@@ -1,34 +1,39 @@
-// unbreak [--seed N]
+// unbreak [--seed N] [--scores FILE]
 //
 // Runs the game on the terminal until the player quits.
 import cli
 import io
 import screen_io { ScreenIo }
+import system
 import terminal
 import extra/term_ui as ui
+import ./best { Best }
 import ./game { Game }
+import ./score_file { ScoreFile }
 import ./view
 
 // Unbreak the Vase: bat the shards together while time runs backward.
 data Options {
-  seed: u32?,  // play the same accidents as any other game with this number
+  seed: u32?,         // play the same accidents as any other game with this number
+  scores: cli.File?,  // keep the best runs of Nine Lives in this file
 }
 
-Options is cli.Cli
+Options is cli.Cli { scores as "--scores FILE" }
 
 // How long the program has to finish after a signal such as SIGTERM.
 const time_to_stop = 5s
 
 // Takes over the terminal, runs the view until it ends, and then puts the terminal back.
-fn run_on_screen(edit playing: Game) -> ui.Ending {
+fn run_on_screen(edit playing: Game, file: ScoreFile) -> ui.Ending {
   (ending, received) = terminal.full_screen(time_to_stop, screen => with ScreenIo = screen.io() {
     has_color = ScreenIo.palette() is not :plain | :no_color
-    ui.run(
+    ui.run_with_hand_over(
       edit playing,
       ui.Options { uses_mouse: false },
       (edit draft, edit provider) => with ui.View = edit provider {
         view.show(edit draft, has_color)
       },
+      on_hand_over: (edit current) => record_run(edit current, file),
     )
   })
 
@@ -37,15 +42,37 @@ fn run_on_screen(edit playing: Game) -> ui.Ending {
   ending
 }
 
-fn main() -> u8 {
-  options = cli.read<Options>("unbreak") catch e { return cli.report(e) }
-  var playing = Game.new(options.seed else u32(Random.below(1 << 32)))
-  ending = run_on_screen(edit playing) catch e {
-    return io.report(1, "unbreak: can't use the terminal: {e}")
+// A save that fails isn't tried again, since it may have failed after the file was replaced.
+fn record_run(edit playing: Game, file: ScoreFile) {
+  entry = playing.unrecorded_run() else return
+  (best, place) = as_cleanup(() => file.add(entry)) catch e { return playing.note_unsaved("{e}") }
+  playing.note_ranked(best, place)
+}
+
+// Plays until the player leaves, and returns the exit status.
+pub fn play(take playing: Game, file: ScoreFile) -> u8 {
+  status = exit_status(run_on_screen(edit playing, file)) catch e {
+    io.report(1, "unbreak: can't use the terminal: {e}")
   }
 
-  match ending {
-    :quit => 0
-    :interrupted => 130  // as a shell reports Ctrl-C
+  record_run(edit playing, file)
+  if playing.record is :unsaved(reason) and playing.phase is not :tally {
+    Log.line("unbreak: this run wasn't saved: {system.unquoted_line(reason)}")
   }
+
+  status
+}
+
+table exit_status(ending: ui.Ending) -> u8 {
+  :quit        => 0
+  :interrupted => 130  // as a shell reports Ctrl-C
+}
+
+pub fn main() -> u8 {
+  options = cli.read<Options>("unbreak") catch e { return cli.report(e) }
+  file: ScoreFile = if options.scores is some(named) { :named(named.path()) } else { :usual }
+
+  // A bad file doesn't stop the game. The player hears of it if a run can't be saved.
+  best = file.read() catch _ { Best.new() }
+  play(Game.new(options.seed else u32(Random.below(1 << 32)), best), file)
 }

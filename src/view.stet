@@ -32,7 +32,13 @@ pub fn show(edit playing: Game, has_color: Bool = true) {
     if is_pressed(:char('n')) { playing.choose_nine_lives() }
     if is_pressed(:char('p')) { playing.toggle_pause() }
     if is_pressed(:char('r')) { playing.retry() }
-    if playing.is_moving() and ui.every("tick", tick) { playing.tick() }
+    if playing.is_moving() and ui.every("tick", tick) {
+      playing.tick()
+
+      // main does the saving, since a panic here would undo the note that it had been done.
+      if playing.is_record_due() { ui.hand_over() }
+    }
+
     ui.canvas((edit frame) => put_centered(edit frame, screens.draw(playing, scale, has_color)))
   })
 }

@@ -346,9 +346,8 @@ test "the top line fits all the way to a win, and only night 1 explains the mark
 }
 
 // Stops as the last rewind ends, with 79 points.
-fn lost_run(best: Best) -> Game {
-  var playing = Game.new(24, best)
-  playing.choose_nine_lives()
+fn lost_run() -> Game {
+  var playing = player.nine_lives(24)
   for _ in 0..3 { player.sit_through(edit playing) }
   playing
 }
@@ -356,7 +355,7 @@ fn lost_run(best: Best) -> Game {
 fn best_of(text: Str) -> Best { Best.decode(text) else panic("it's damaged") }
 
 test "the last screen lists the five below the vases, and marks this run but not its twin" {
-  var screen = Screen { ..Screen.of(lost_run(Best.new())), has_color: each(true, false) }
+  var screen = Screen { ..Screen.of(lost_run()), has_color: each(true, false) }
   screen.playing.note_ranked(best_of("15000 25 4294967295\n500 4 2\n79 3 24\n79 3 24\n60 2 8"), 3)
   screen.press("\r\r")
   expect screen.line(12) == "33% 25% 21%"
@@ -368,7 +367,7 @@ test "the last screen lists the five below the vases, and marks this run but not
 }
 
 test "a run that wasn't saved isn't listed, and doesn't become the best score" {
-  var screen = Screen.of(lost_run(Best.new()))
+  var screen = Screen.of(lost_run())
   screen.playing.note_unsaved("the disk is full")
   screen.press("\r\r")
   expect screen.text().contains("You made 79 points. This run wasn't saved.")

@@ -1,0 +1,184 @@
+// These tests run games as processes on a simulated machine, where they share a disk.
+import extra/tui
+import server/scenarios { HostProcess, read_file, start_command, wait, write_file }
+import ./game { Game }
+import ./main
+import ./player
+
+// Drawing a whole run is slow, so the machine has programs that start partway through one.
+type HeadStart = one_vase_in | nearly_lost | clean_paws
+
+fn HeadStart.game(self) -> Game {
+  var playing = player.nine_lives(if self is :clean_paws { 3 } else { 24 })
+  match self {
+    :one_vase_in => {
+      player.sit_through(edit playing)
+      playing.go_on()
+    }
+    :nearly_lost => {
+      for _ in 0..2 { player.sit_through(edit playing) }
+      player.start_rewind(edit playing)
+      while playing.round.time() > -0.5 { playing.tick() }  // Half a second is left.
+    }
+    :clean_paws => {
+      player.mend(edit playing)
+      player.start_rewind(edit playing)
+    }
+  }
+
+  playing
+}
+
+fn play_from(name: Str) -> u8 {
+  start = HeadStart.from_name(name) else panic("there's no program {name}")
+  main.play(start.game(), :named("scores"))
+}
+
+fn on_machine(story: fn()) {
+  scenarios.run(
+    main.main,
+    autostart: false,
+    settings: ["HOME=/home/cat"],
+    other_programs: play_from,
+    story,
+  )
+}
+
+type Window { process: HostProcess }
+
+fn Window.open(arguments: Str, program: Str = "main") -> Window {
+  process = start_command(arguments, program, has_terminal: true)
+  wait(200ms)
+  Window { process }
+}
+
+fn Window.at(start: HeadStart) -> Window { Window.open("", start.name) }
+
+fn Window.shows(self, text: Str) -> Bool {
+  var screen = tui.Pane.new(80, 24, 0)
+  _ = screen.push(@process.terminal_output().bytes)
+  screen.frame(0).text().words().list().join(" ").contains(text)
+}
+
+fn Window.press(self, keys: Str) {
+  @process.type_text(keys)
+  wait(200ms)
+}
+
+fn Window.leave(self, key: Str = "q") -> Int? {
+  @process.type_text(key)
+  @process.wait_for_exit(10s)
+}
+
+const five = "900 6 1\n500 4 2\n79 3 7\n60 2 8\n33 1 9\n"
+
+test "a run goes in the named file or the usual one, and is the next game's best" with scenarios {
+  set_time_limit(120s)
+  (option, path) = each(("--scores mine", "mine"), ("", "/home/cat/.local/share/unbreak/scores"))
+  on_machine(() => {
+    game = Window.open("--seed 24 {option}")
+    game.press("n\r\r\r")
+    wait(31s)
+    expect game.leave() == 0 and read_file(path) == "33 1 24\n"
+    expect Window.open(option).shows("Best score 33")
+  })
+}
+
+test "nothing is saved of an ordinary game, or of a run with no finished vase" with scenarios {
+  set_time_limit(120s)
+  (keys, delay) = each(("\r\r\r", 31s), ("n\r\r\r", 1s))
+  on_machine(() => {
+    game = Window.open("--seed 24 --scores scores")
+    game.press(keys)
+    wait(delay)
+    expect game.leave() == 0 and read_file("scores") is none
+  })
+}
+
+test "a run is recorded as its last rewind ends, and not again" with scenarios {
+  (keys, text) =
+    each(("", "Points 79"), ("\r\r", "1 79 3 24 < this run"), ("\r\r\r", "Seed 25 Best score 79"))
+  on_machine(() => {
+    game = Window.at(:nearly_lost)
+    expect game.shows("Lives 0 Points 58 <<<< REWIND") and read_file("scores") is none
+    wait(500ms)
+    expect game.shows("PLAY >") and read_file("scores") == "79 3 24\n"
+    game.press(keys)
+    expect game.shows(text)
+    expect game.leave() == 0 and read_file("scores") == "79 3 24\n"
+  })
+}
+
+test "q or Ctrl-C records the finished vases, and nothing for a half-played one" with scenarios {
+  (key, status) = each(("q", 0), ("\x03", 130))
+  on_machine(() => {
+    expect Window.at(:clean_paws).leave(key) == status and read_file("scores") == "200 1 3\n"
+  })
+}
+
+test "a signal records the run too" with scenarios {
+  on_machine(() => {
+    game = Window.at(:clean_paws)
+    game.process.signal(:term)
+    expect game.process.wait_for_exit(10s) == 143 and read_file("scores") == "200 1 3\n"
+  })
+}
+
+test "a run that ties the fifth changes nothing, and a better one is marked" with scenarios {
+  on_machine(() => {
+    write_file("scores", five)
+    expect Window.open("--scores scores").shows("Best score 900")
+    expect Window.at(:one_vase_in).leave() == 0 and read_file("scores") == five
+
+    game = Window.at(:nearly_lost)
+    wait(500ms)
+    game.press("\r\r")
+    expect game.shows("4 79 3 24 < this run")
+    expect read_file("scores") == "900 6 1\n500 4 2\n79 3 7\n79 3 24\n60 2 8\n"
+  })
+}
+
+test "a game lists the run of another that was open at the same time" with scenarios {
+  on_machine(() => {
+    games = [Window.at(:nearly_lost), Window.at(:nearly_lost)]
+    wait(500ms)
+    games[1].press("\r\r")
+    expect games[1].shows("2 79 3 24 < this run") and read_file("scores") == "79 3 24\n79 3 24\n"
+  })
+}
+
+test "with a damaged file, the last screen says so, or else standard error does" with scenarios {
+  (delay, keys, is_on_last_screen) =
+    each((0s, "", false), (500ms, "\r", false), (500ms, "\r\r", true))
+  on_machine(() => {
+    write_file("scores", "hello")
+    expect Window.open("--scores scores").shows("n for Nine Lives")
+    game = Window.at(:nearly_lost)
+    wait(delay)
+    game.press(keys)
+    expect game.shows("This run wasn't saved.") == is_on_last_screen
+    expect game.leave() == 0 and read_file("scores") == "hello"
+    message = "unbreak: this run wasn't saved: the scores file is damaged"
+    expect game.process.terminal_output().contains(message) != is_on_last_screen
+  })
+}
+
+test "whatever fails as two games leave together, no run is lost or doubled" with scenarios {
+  set_time_limit(120s)
+  on_machine(() => {
+    write_file("scores", "900 6 1\n20 1 9\n")
+    games = [Window.at(:one_vase_in), Window.at(:one_vase_in)]
+    statuses = simulate(() => {
+      for game in games { game.process.type_text("q") }
+      games.map(game => game.process.wait_for_exit(1m))
+    })
+
+    said_saved = [0, 1].count(index => {
+      statuses[index] == 0 and not games[index].process.terminal_output().contains("wasn't saved")
+    })
+
+    saved = read_file("scores") else panic("the file is gone")
+    count = saved.count("33 1 24")
+    expect said_saved <= count <= 2 and saved == "900 6 1\n{"33 1 24\n".repeat(count)}20 1 9\n"
+  })
+}
