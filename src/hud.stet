@@ -57,11 +57,11 @@ pub fn advice(playing: Round) -> Text {
   "The {badge(next, break_count).0} pieces must meet next."
 }
 
-// In a run, what the latest miss has cost comes before any other news.
-pub fn advice_in_run(playing: Round, latest_cost: Int) -> Text {
-  miss = playing.outcomes.last_where(
-    outcome => outcome.lost is not none and outcome.age < news_ticks
-  ) else return advice(playing)
+// Says what the latest miss has cost a run, while that's news. The last one comes just before the
+// rewind ends, so its news goes on for some of the closing film's ticks.
+pub fn cost_news(playing: Round, latest_cost: Int, film_ticks: Size = 0) -> Text? {
+  miss = try playing.outcomes.last_where(outcome => outcome.lost is not none)
+  if miss.age + film_ticks >= news_ticks { return none }
   letter = badge(miss.broken, playing.level.break_count).0
   "Too late! {letter} costs {latest_cost.with_noun("life", "lives")}."
 }

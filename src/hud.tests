@@ -44,7 +44,7 @@ test "in a run, a join just after a miss doesn't hide what that cost" {
   }
 
   expect advice(playing) == "Clink! G is mended."
-  expect advice_in_run(playing, 2) == "Too late! F costs 2 lives."
+  expect cost_news(playing, 2) == "Too late! F costs 2 lives."
   for _ in 0..news_ticks { playing.tick() }
-  expect advice_in_run(playing, 2) == "Up it goes!"
+  expect cost_news(playing, 2) is none
 }

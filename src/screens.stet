@@ -182,13 +182,15 @@ fn caption(playing: Game) -> Text {
   match playing.phase {
     :opening_film(_) => if shown_time(playing) < 0.0 { "It's so near the edge." } else { "Oops." }
     :ready => "Move to start."
-    :rewinding | :paused => match playing.run {
-      some(run) => hud.advice_in_run(playing.round, run.latest_cost)
-      none => hud.advice(playing.round)
-    }
-    :closing_film(_) => "The accident, as you repaired it."
+    :rewinding | :paused => cost_news(playing, 0) else hud.advice(playing.round)
+    :closing_film(ticks) => cost_news(playing, ticks) else "The accident, as you repaired it."
     :title | :briefing | :score | :tally => ""
   }
+}
+
+fn cost_news(playing: Game, film_ticks: Size) -> Text? {
+  run = try playing.run
+  hud.cost_news(playing.round, run.latest_cost, film_ticks)
 }
 
 fn keys(playing: Game) -> Str {

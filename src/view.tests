@@ -293,6 +293,21 @@ test "the top and bottom lines tell of lost lives at once" {
   expect screen.line(23).starts_with("Too late! A costs 1 life. ←")
 }
 
+test "on the fastest night, the cost of the last miss can still be read for over a second" {
+  var playing = player.nine_lives(24)
+  for _ in 0..24 { player.mend(edit playing) }
+  player.start_rewind(edit playing)
+  while playing.round.outcomes.size < 7 { playing.tick() }
+  var screen = Screen.of(playing)
+  for _ in 0..40 {
+    expect screen.line(23).starts_with("Too late! G costs 1 life.")
+    screen.wait(1)
+  }
+
+  screen.wait(10)
+  expect screen.line(23).starts_with("The accident, as you repaired it.")
+}
+
 test "all through a run, r is offered just when it works" {
   var playing = player.nine_lives(24), offers = Set<Bool>()
   while playing.phase is not :title {
