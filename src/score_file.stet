@@ -37,10 +37,14 @@ pub fn ScoreFile.add(self, entry: Entry) -> (Best, Size?) {
 }
 
 fn ScoreFile.path(self) -> Path {
-  match self {
-    :named(path) => path
+  path: Path = match self {
+    :named(named) => named
     :usual => "{usual_folder()}/scores"
   }
+
+  // Reading a pipe or a terminal would hold up the game for good.
+  if io.stat(path) is some(found) and found.kind is not :file { fail io.error(path, :not_file) }
+  path
 }
 
 fn usual_folder() -> Path {

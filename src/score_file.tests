@@ -36,6 +36,12 @@ test "a file that can't be read or written is left as it is" {
   expect Fs.files.get("scores") == five.bytes
 }
 
+test "a device isn't read, since it might never answer" {
+  device: ScoreFile = :named("/dev/null")
+  expect device.read() fails io.Error { reason: :not_file, .. }
+  expect device.add(idle_run) fails io.Error { reason: :not_file, .. }
+}
+
 test "the usual place follows XDG_DATA_HOME or else HOME, and only a save makes its folder" {
   Env.vars["HOME"] = "/home/cat"
   (data_home, folder) = each(("/data", "/data/unbreak"), ("", "/home/cat/.local/share/unbreak"))
