@@ -13,11 +13,30 @@ pub data Entry { points: Points, vases: VaseCount, seed: u32 }
 
 // The most points come first.
 pub type Best { pub readonly entries: List<Entry> = [] }
+  claim @entries.size <= 5
+  claim every place, entry in @entries {
+    every ahead in @entries[..place] { ahead.points >= entry.points }
+  }
 
 pub fn Best.new() -> Best { Best {} }
 
 // Returns the run's position, or none if it isn't among the best.
 pub fn Best.add(edit self, entry: Entry) -> Size? {
+  // It goes behind all that have as many points, unless there are five of those.
+  spec ahead = (old @entries).count(other => other.points >= entry.points)
+  claim if ahead < 5 { result == ahead } else { result is none and @entries == old @entries }
+  claim if result is some(place) { @entries[place] == entry }
+  claim @entries.size == min((old @entries).size + 1, 5)
+
+  // An earlier run leaves only if it was fifth, and this one beats it.
+  claim every place, was in old @entries {
+    if was.points >= entry.points {
+      @entries[place] == was
+    } else {
+      place == 4 or @entries[place + 1] == was
+    }
+  }
+
   place = @entries.find_where(other => other.points < entry.points) else @entries.size
   if place == kept_count { return none }
   @entries.insert(place, entry)

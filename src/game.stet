@@ -39,6 +39,23 @@ pub type Game {
   pub readonly best: Best = Best.new(),
 }
   claim @round.is_up_to_date()
+  claim if @phase is :title { @night == 1 and @level_index == 0 and @run is none }
+  // A run has one score for each vase whose rewind has ended.
+  claim if @run is some(run) {
+    run.scores.size == @earlier_vases() + if @is_rewound() { 1 } else { 0 }
+  }
+  // Only time and a retry change a run, until the player leaves its last screen.
+  claim every pub method except [tick, retry] {
+    if old @run is not none and old @phase is not :tally { @run == old @run }
+  }
+  // A run that has been recorded stays so.
+  claim every pub method {
+    if old @record is not :pending { @record is not :pending or @run is none }
+  }
+
+spec fn Game.earlier_vases(self) -> Int { 5 * (@night - 1) + @level_index }
+
+spec fn Game.is_rewound(self) -> Bool { @phase is :closing_film(_) | :score | :tally }
 
 pub fn Game.new(seed: u32, take best: Best = Best.new()) -> Game {
   Game { seed, round: new_round(seed, 0), best }
@@ -52,6 +69,25 @@ fn new_round(seed: u32, index: LevelIndex, night: Night = 1) -> Round {
 pub fn Game.is_moving(self) -> Bool { @phase is :opening_film(_) | :rewinding | :closing_film(_) }
 
 pub fn Game.tick(edit self) {
+  // Only the shards that are newly lost cost lives, and only a whole vase gives one back.
+  claim if old @run is some(was) {
+    lost = @round.repair.missed_shards() - (old @round).repair.missed_shards()
+    has_ended = @is_rewound() and not (old self).is_rewound()
+    bonus = if has_ended and @round.repair.percent_saved() == 100 { 1 } else { 0 }
+    lost >= 0 and @run is some(run) and run.lives == min(max(was.lives - lost, 0) + bonus, 9)
+  }
+
+  // A vase is scored as its rewind ends, and no earlier score changes.
+  claim if old @run is some(was) and @run is some(run) {
+    if @is_rewound() and not (old self).is_rewound() {
+      percent = @round.repair.percent_saved()
+      run.scores
+        == was.scores + [VaseScore { night: @night, percent, was_fumbled: @round.has_fumbled }]
+    } else {
+      run.scores == was.scores
+    }
+  }
+
   match @phase {
     :opening_film(ticks) => @phase = if @has_film_ended(ticks) {
       :ready
@@ -69,6 +105,8 @@ pub fn Game.tick(edit self) {
 }
 
 fn Game.rewind(edit self) {
+  proved require @phase is :rewinding
+
   missed_before = @round.repair.missed_shard_count()
   @round.tick()
   newly_missed = @round.repair.missed_shard_count() - missed_before
@@ -116,6 +154,8 @@ pub fn Game.go_on(edit self) {
 }
 
 fn Game.next_vase(edit self) {
+  proved require @phase is :score
+
   @finished.push(@round.repair)
   next_index = LevelIndex.of(@level_index + 1)
   goes_on = if @run is some(run) { run.goes_on() } else { next_index is not none }
@@ -143,6 +183,18 @@ pub fn Game.can_retry(self) -> Bool {
 
 // Starts the same accident's rewind again.
 pub fn Game.retry(edit self) {
+  // A retry takes one life, but never the last, and no points.
+  claim if old @run is some(was) {
+    if old @phase is :rewinding | :paused and was.lives >= 2 {
+      @phase is :ready
+        and @run is some(run)
+        and run.lives == was.lives - 1
+        and run.scores == was.scores
+    } else {
+      identical(self, old self)
+    }
+  }
+
   if not @can_retry() { return }
   if edit @run is some(run) { run.pay_for_retry() }
   @round = new_round(@seed, @level_index, @night)

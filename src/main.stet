@@ -44,6 +44,10 @@ fn run_on_screen(edit playing: Game, file: ScoreFile) -> ui.Ending {
 
 // A save that fails isn't tried again, since it may have failed after the file was replaced.
 fn record_run(edit playing: Game, file: ScoreFile) {
+  claim ScoreFile.add.calls.size <= 1
+  claim if (old playing).record is not :pending { ScoreFile.add never called }
+  claim if ScoreFile.add called { playing.record is not :pending }
+
   entry = playing.unrecorded_run() else return
   (best, place) = as_cleanup(() => file.add(entry)) catch e { return playing.note_unsaved("{e}") }
   playing.note_ranked(best, place)

@@ -144,14 +144,25 @@ pub fn Repair.is_hole(self, cell: Size) -> Bool {
   @fates[@owners[cell]] is :lost
 }
 
+spec fn Repair.is_in_lost_piece(self, piece: Int) -> Bool {
+  any larger in 0..@fates.size { @fates[larger] is :lost and came_from(piece, larger) }
+}
+
+pub spec fn Repair.missed_shards(self) -> Int {
+  range_list(@fates.size / 2, @fates.size).count(shard => @is_in_lost_piece(shard))
+}
+
 // Counts the shards that have been lost, alone or as a part of a larger piece.
 pub fn Repair.missed_shard_count(self) -> Size {
+  claim result == @missed_shards()
+
   first_shard = @fates.size / 2
   List.filled_by(first_shard + 1, n => Piece(first_shard + n)).count(shard => @is_missed(shard))
 }
 
 fn Repair.is_missed(self, piece: Piece) -> Bool {
   require piece < @fates.size
+  claim result == @is_in_lost_piece(piece)
 
   @fates[piece] is :lost or (piece != whole_vase and @is_missed(parent(piece)))
 }

@@ -66,6 +66,7 @@ pub type Round {
   }
   // Only a pat can put a piece on course, or knock it off.
   claim every method except [play, pat] { have_same_drifts(old @strays, @strays) }
+  claim every method except [play, pat] { @has_fumbled == old @has_fumbled }
   // This can't be claimed of every Round, since a break is overdue just before it's judged.
   claim every pub method {
     if (old self).is_up_to_date() { @is_up_to_date() }
@@ -212,6 +213,11 @@ pub fn Round.play(edit self, move: Move) {
   claim if move is :pat and (old self).target() is some(hit) {
     (old self).would_help(hit) == (@strays[hit].drift.abs() == (old @strays)[hit].drift.abs() - 1)
   }
+
+  // A fumble is a pat that hits a piece without helping it, and it's never forgotten.
+  claim @has_fumbled
+    == (old @has_fumbled
+      or (move is :pat and (old self).target() is some(hit) and not (old self).would_help(hit)))
 
   // Pieces move only in a tick, where they're judged, so no screen shows a touch that's overlooked.
   claim identical(@accident, old @accident)

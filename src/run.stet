@@ -13,7 +13,13 @@ pub fn VaseScore.is_whole(self) -> Bool { @percent == 100 }
 
 pub fn VaseScore.has_clean_paws(self) -> Bool { @is_whole() and not @was_fumbled }
 
+spec fn VaseScore.earned(self) -> Int {
+  if @percent == 100 and not @was_fumbled { 200 * @night } else { @percent * @night }
+}
+
 pub fn VaseScore.points(self) -> Int {
+  claim result == @earned()
+
   @percent * @night * if @has_clean_paws() { 2 } else { 1 }
 }
 
@@ -27,7 +33,11 @@ pub type Run {
 
 pub fn Run.new() -> Run { Run {} }
 
-pub fn Run.points(self) -> Int { @scores.sum(score => score.points()) }
+pub fn Run.points(self) -> Int {
+  claim result == @scores.sum(score => score.earned())
+
+  @scores.sum(score => score.points())
+}
 
 pub fn Run.lose_piece(edit self, shard_count: Size) {
   @latest_cost = min(shard_count, @lives)
