@@ -3,7 +3,7 @@
 import random
 import ./cat { Side }
 import ./game { Game }
-import ./level { LevelIndex, levels }
+import ./level { LevelIndex, Night, levels }
 import ./round { Move, Round }
 
 // Sits through the earlier vases, and stops before this one's first move.
@@ -77,9 +77,9 @@ pub fn mashed_keys(seed: u32) -> List<Move> {
 }
 
 // Mashes keys through a round, and stops to look every few ticks.
-pub fn watch_mashed(index: LevelIndex, seed: u32, look: fn(Round)) {
+pub fn watch_mashed(index: LevelIndex, seed: u32, night: Night = 1, look: fn(Round)) {
   var rng = random.new(seed)
-  var playing = Round.new(levels[index], edit rng)
+  var playing = Round.new(levels[index].on_night(night), edit rng)
   for ticks, move in mashed_keys(seed) {
     if playing.is_over() { return }
     has_sparks = playing.outcomes.any(outcome => outcome.age < 12)

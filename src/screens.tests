@@ -1,6 +1,6 @@
 import ./breaks { Piece, halves, is_within, parent, whole_vase }
 import ./cat { Cat }
-import ./level { LevelIndex }
+import ./level { LevelIndex, Night }
 import ./player
 import ./round { Round }
 import ./sight { Sight, Spot, Tag }
@@ -396,4 +396,26 @@ test "a run's score cards leave each vase in sight, and its last screen has just
   }
 
   expect last.text().count("%") == 3 and last.text().contains("You lost.")
+}
+
+test "on any night, the pieces and the cat show whatever it does" (
+  night: Night,
+  index: LevelIndex,
+  seed: u32,
+) {
+  player.watch_mashed(index, seed, night, played => {
+    expect_pieces(Sight.of(scene.backward(played)), played)
+    expect_cat_apart(scene.backward(played), played)
+  })
+}
+
+test "each of a run's cards is shown at any scale" {
+  scale = each(1..7)
+  var playing = player.nine_lives(24)
+  expect draw(playing, scale).text().contains("NINE LIVES")
+  for _ in 0..3 { player.sit_through(edit playing) }
+  for text in ["21 × night 1 = 21 points", "You made 79 points."] {
+    playing.go_on()
+    expect draw(playing, scale).text().contains(text)
+  }
 }

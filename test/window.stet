@@ -1,0 +1,45 @@
+// Runs the built program on a terminal of its own, for the scripts beside this file.
+import exec
+import tasks
+import extra/tui
+
+// `screen` is a terminal emulator, which plays the program's output.
+pub type Window { child: exec.Child, screen: tui.Pane }
+
+pub fn Window.open(command: exec.Command) -> Window {
+  options = exec.Start {
+    input: :terminal,
+    output: :terminal,
+    rows: 24,
+    columns: 80,
+    input_permit: exec.any_input(),
+  }
+
+  :started(child) = exec.start(command, options) else panic("it didn't start")
+  Window { child, screen: tui.Pane.new(80, 24, 0) }
+}
+
+pub fn Window.press(self, keys: Str) {
+  terminal = Exec.stream(@child, :input) else panic("it has no terminal")
+  terminal.add(keys.bytes)
+}
+
+fn Window.next_output(self) -> List<u8>? {
+  terminal = Exec.stream(@child, :input) else panic("it has no terminal")
+  tasks.limit_waits(10s, () => terminal.next())
+}
+
+pub fn Window.wait_for(edit self, text: Str) {
+  while not @screen.frame(0).text().contains(text) {
+    output = @next_output() catch _ { none }
+    _ = @screen.push(output else panic("it didn't show {text}, but {@screen.frame(0).text()}"))
+  }
+}
+
+pub fn Window.quit(take self) {
+  @press("q")
+
+  // Read to the end, since it can't end while the terminal's buffer is full.
+  while @next_output() is not none {}
+  if not exec.wait_for_end(@child) is :exited(0) { panic("it didn't end cleanly") }
+}
