@@ -69,7 +69,7 @@
 - To keep to a human pace, no piece on night 2 is nudged by more than two pats.
 - The card about the marks comes only on night 1.
 - A lost piece at once costs a life for each shard still in it, down to zero. The bottom line says how
-  many lives it really took, and a join doesn't cut that short.
+  many lives it really took, and neither a join nor the closing film cuts that short.
 - A whole vase gives a life back when its rewind ends, up to nine.
 - r works, and is offered, only in a rewind or a pause with two lives or more. It costs one.
 - At zero lives the vase is still finished and scored. A win is all 25 vases with a life left.
@@ -81,3 +81,5 @@
   game starts, and again when a run is recorded.
 - A file that's damaged, or can't be read or written, is left untouched. The last screen says that the
   run wasn't saved, or standard error does if that screen wasn't reached. The exit status is as usual.
+- A save waits up to three seconds for another game's, and then fails. It makes the usual folder if that's
+  missing, but not the folder of a file that `--scores` names.

@@ -6,7 +6,8 @@ that you missed. There are five vases, in three to eight shards.
 
     stet build
     tmp/main
-    tmp/main --seed 3    # the same five accidents every time
+    tmp/main --seed 3         # the same accidents every time
+    tmp/main --scores FILE    # keep the best runs of Nine Lives there
 
 It needs a terminal of at least 80 by 24, and looks best in true color.
 
@@ -17,6 +18,7 @@ It needs a terminal of at least 80 by 24, and looks best in true color.
 | ↑ or w | Leap |
 | Space | Pat the marked piece one step, the way you're facing |
 | Enter | Go on, or skip a film |
+| n | At the title, start Nine Lives |
 | p, r, q | Pause, retry this vase, quit |
 
 A tag such as `A>>` says that the piece came from break A and needs two pats to the right. `A✓` is
@@ -30,6 +32,23 @@ no tag is marked.
 
 The last break is worth about half the vase, and often needs a pat in mid-leap: press ↑, and then
 Space when the tag is in square brackets.
+
+## Nine Lives
+The humans are away for five nights, each with the five vases. Night 1 has the seed's ordinary
+accidents. Each later one has new ones, with more breaks and less time, and from night 3 they may
+need quick hands.
+
+- **Lives.** You start with nine. Each shard that you lose costs one, and a whole vase gives one back,
+  up to nine. In a rewind or a pause, r starts it again for one life, if you have two or more. At zero
+  you finish that vase, and the run is over. Finish all 25 with a life left to win.
+- **Points.** A vase earns its percent times the night's number. "Clean paws" doubles that: the vase
+  is whole, and no pat in this try hit a tag marked `! !`. A perfect run makes 15000.
+- **Best runs.** A run is recorded as it ends, or when you leave with a vase finished. The best five
+  are kept, each as a line of points, vases finished and seed, such as `79 3 24`.
+
+Without `--scores`, the file is `~/.local/share/unbreak/scores`. If XDG_DATA_HOME is set, or else
+Windows' LOCALAPPDATA, it's `unbreak/scores` in that folder. A file that's damaged, or can't be read or
+written, is left alone, and you're told that the run wasn't saved. The ordinary game saves nothing.
 
 ## What's proved
 Of the vase, in src/repair.stet, which is the only code that can move a cell between pieces:
@@ -53,6 +72,17 @@ Of a round, whatever keys you press, in src/round.stet and src/referee.stet:
 - Each time that two matching pieces are judged, they join exactly if they're found to touch, or if
   it's their moment and they need the same pats. So a pat counts while its piece is still sliding.
 
+Of a run of Nine Lives, in src/game.stet, src/run.stet, src/best.stet and src/main.stet:
+- Lives stay from zero to nine, and only a tick or a retry changes them. A tick takes one for each shard
+  that wasn't already lost in this try, and gives one back if it ends a whole vase's rewind.
+- A retry works just in a rewind or a pause with two lives or more, and takes one life and no points.
+- A run has one score for each vase whose rewind has ended, and its points are their sum. Each is the
+  vase's percent times the night, doubled just if it's whole and every pat that hit a piece helped it.
+- The best runs are five at most, with the most points first. A new one goes behind all that have as
+  many, and an old one leaves only if it was fifth and the new one beats it.
+- The step that records a run tries to save it once at most, and never if that has been tried before.
+  When that step runs, and what then reaches the file, are only tested.
+
 The proofs count ticks and pats, and stop short of positions and the screen. That two patches of
 pixels touch just when they overlap or share a side is proved. Where the pixels are, the shortcut
 that skips pairs which are far apart, and that pieces are judged at each instant before their moment
@@ -74,7 +104,12 @@ knock one off its course, and that the game keeps ticking.
   and the cat can reach it by a wall.
 - **A human pace.** The player in src/human.tests sees only the screen, reacts a quarter of a second
   late and presses five keys a second. It makes 40 fixed accidents' vases whole at the first try, and
-  generated ones with one retry at most. Nothing proves that of every accident.
+  generated ones with one retry at most. So it does on night 2. On later nights, a player with no
+  delay and a key at every tick makes generated ones whole. Nothing proves that of every accident.
+- **Runs.** Lives and points match a plain account in generated runs. That a run starts with nine
+  lives, its nights, how it ends and its screens are only tested.
+- **The scores file.** Its lines read back as they were written. On a simulated disk, no run is lost or
+  doubled when two games leave together, one is killed, the power fails or the disk is full.
 - The cracks, the flights, the cat's moves and the keys.
 
 ## What's checked at run time
