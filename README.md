@@ -104,7 +104,7 @@ knock one off its course, and that the game keeps ticking.
   and the cat can reach it by a wall.
 - **A human pace.** The player in src/human.tests sees only the screen, reacts a quarter of a second
   late and presses five keys a second. It makes 40 fixed accidents' vases whole at the first try, and
-  generated ones with one retry at most. So it does on night 2. On later nights, a player with no
+  generated ones with one retry at most, on night 1 or 2. On later nights, a player with no
   delay and a key at every tick makes generated ones whole. Nothing proves that of every accident.
 - **Runs.** Lives and points match a plain account in generated runs. That a run starts with nine
   lives, its nights, how it ends and its screens are only tested.
