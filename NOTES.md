@@ -1,12 +1,7 @@
 # Notes
 
 ## Open questions
-- **What makes a scores file damaged?** For now, anything but at most five runs, most points first, each
-  with up to 15000 points, 1 to 25 vases and a seed that `--seed` takes. Blank lines and extra spaces
-  are let through. Sorting and trimming a longer file would be kinder to two that were joined by hand,
-  but would destroy some other table of numbers that was named by mistake.
-- **Is a run recorded when the terminal closes, or a signal such as SIGTERM stops the game?** For now it
-  is, just as after Ctrl-C.
+None.
 
 ## Rules that must always hold
 1. Every cell of the vase belongs to exactly one piece, from the first moment to the last.
@@ -21,9 +16,13 @@
    a retry allowed.
 8. Lives stay from zero to nine, and change only for a lost shard, a retry or a whole vase. No shard is
    charged twice in one try.
-9. A run's points are exactly the sum of its finished vases', each counted once.
+9. A run's points are exactly the sum of its finished vases', each counted once. A vase that's retried is
+   unfinished again.
 10. A run is recorded once at most, and leaves the file only when five stand ahead of it, even if two
     games end together or one is killed while saving.
+11. In a run, a retry costs exactly one life, and never the last.
+12. In a run's closing film and on its score card, r is offered exactly when it works.
+13. The last screen shows each vase as its latest try left it.
 
 ## Other rules
 - When a break is missed, the piece that's further off course is lost, with all that had joined it.
@@ -71,14 +70,21 @@
 - A lost piece at once costs a life for each shard still in it, down to zero. The bottom line says how
   many lives it really took, and neither a join nor the closing film cuts that short.
 - A whole vase gives a life back when its rewind ends, up to nine.
-- r works, and is offered, only in a rewind or a pause with two lives or more. It costs one.
+- r works, and is offered, only with two lives or more: in a rewind or a pause, or if the vase has a hole,
+  in its closing film or on its score card. The same accident is READY again, and lost lives stay lost.
+- A retry from the film or the card takes that try's points off at once. The new try earns its own, better
+  or worse, and can have clean paws.
 - At zero lives the vase is still finished and scored. A win is all 25 vases with a life left.
 - As its rewind ends, a vase earns its percent times the night's number. That's doubled if it's whole and
   no pat in this try hit a tag marked `! !`, even one that a wall kept from moving.
-- A run is recorded as its last rewind ends, or on leaving with at least one rewind finished. A save that
-  fails isn't tried again.
+- A run is recorded as its last rewind ends. But if the 25th vase can still be retried, that waits for the
+  last screen, so that the file has the latest try.
+- A run is also recorded on leaving with at least one vase finished, by q, Ctrl-C, a signal such as SIGTERM
+  or a closed terminal. A save that fails isn't tried again.
 - The best five are kept, most points first, and in a tie the earlier stays ahead. They're read when the
   game starts, and again when a run is recorded.
+- A file is damaged unless it has at most five runs, most points first, each with up to 15000 points, 1 to
+  25 vases and a seed that `--seed` takes. Blank lines and extra spaces are let through.
 - A file that's damaged, or can't be read or written, is left untouched. The last screen says that the
   run wasn't saved, or standard error does if that screen wasn't reached. The exit status is as usual.
 - A save waits up to three seconds for another game's, and then fails. It makes the usual folder if that's
