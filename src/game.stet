@@ -55,7 +55,7 @@ pub type Game {
 
 spec fn Game.earlier_vases(self) -> Int { 5 * (@night - 1) + @level_index }
 
-spec fn Game.is_rewound(self) -> Bool { @phase is :closing_film(_) | :score | :tally }
+fn Game.is_rewound(self) -> Bool { @phase is :closing_film(_) | :score | :tally }
 
 pub fn Game.new(seed: u32, take best: Best = Best.new()) -> Game {
   Game { seed, round: new_round(seed, 0), best }
@@ -177,26 +177,42 @@ fn Game.next_vase(edit self) {
 }
 
 pub fn Game.can_retry(self) -> Bool {
+  claim if @run is some(run) {
+    has_hole = any cell in 0..@round.repair.owners.size { @round.repair.is_hole(cell) }
+    is_late_retry = @phase is :closing_film(_) | :score and has_hole and run.scores.size < 25
+    result == (run.lives >= 2 and (@phase is :rewinding | :paused or is_late_retry))
+  }
+
   run = @run else return @phase is not :title | :tally
-  @phase is :rewinding | :paused and run.can_afford_retry()
+  run.can_afford_retry() and match @phase {
+    :rewinding | :paused => true
+    // A run that doesn't go on has been recorded by now.
+    :closing_film(_) | :score => @round.repair.percent_saved() < 100 and run.goes_on()
+    :title | :briefing | :opening_film(_) | :ready | :tally => false
+  }
 }
 
 // Starts the same accident's rewind again.
 pub fn Game.retry(edit self) {
-  // A retry takes one life, but never the last, and no points.
+  // A retry takes one life, but never the last. Only the earlier vases keep their scores.
   claim if old @run is some(was) {
-    if old @phase is :rewinding | :paused and was.lives >= 2 {
+    if (old self).can_retry() {
       @phase is :ready
         and @run is some(run)
-        and run.lives == was.lives - 1
-        and run.scores == was.scores
+        and run.lives == was.lives - 1 >= 1
+        and run.scores == was.scores[..@earlier_vases()]
     } else {
       identical(self, old self)
     }
   }
 
   if not @can_retry() { return }
-  if edit @run is some(run) { run.pay_for_retry() }
+  was_scored = @is_rewound()
+  if edit @run is some(run) {
+    run.pay_for_retry()
+    if was_scored { run.take_back_vase() }
+  }
+
   @round = new_round(@seed, @level_index, @night)
   @phase = :ready
 }

@@ -269,7 +269,7 @@ test "a whole vase isn't doubled after a fumble" {
   expect game.points() == 100 and game.lives() == 9
 }
 
-test "a retry costs one life and forgets the fumble, and there's none outside the rewind" {
+test "a retry costs one life and forgets the fumble, and there's none once the vase is whole" {
   var game = fumbled_run()
   if each(true, false) { game.toggle_pause() }
   for _ in 0..2 {

@@ -57,6 +57,9 @@ pub fn Run.finish_vase(edit self, score: VaseScore) {
   if score.is_whole() { @lives = min(@lives + 1, max_lives) }
 }
 
+// Makes the latest vase unfinished again. It keeps the lives that it took.
+pub fn Run.take_back_vase(edit self) { _ = @scores.pop() else panic("no vase has been finished") }
+
 // Returns whether another vase follows the one that has just been finished.
 pub fn Run.goes_on(self) -> Bool { @lives > 0 and @scores.size < vase_count }
 

@@ -87,11 +87,12 @@ const nine_lives_rules = """
   The humans are away for five nights, and each night has five vases.
   Every night they break into more pieces, and you have less time.
 
-  You have nine lives. Each shard that you lose costs one, and a whole
-  vase gives one back. In a rewind, r starts it again for one life.
-  Finish all 25 vases with a life left to win.
+  You have nine lives. Finish all 25 vases with a life left to win.
+  Each shard that you lose costs one, and a whole vase gives one back.
+  For one life, but not your last, r retries a vase in its rewind. If
+  it has a hole, r also works in the closing film and on the score card.
 
-  A vase earns its percent times the night's number, in points.
+  A vase's latest try earns points: its percent times the night's number.
   Clean paws double that: make it whole, and pat no tag marked ! !.
 
   Press Enter to begin.
@@ -199,11 +200,13 @@ fn keys(playing: Game) -> Str {
 }
 
 table keys_in_run(phase: Phase, can_retry: Bool) -> Str {
-  :rewinding | true  => "←→↑ move  Space pat  p pause  r retry  q quit"
-  :paused    | true  => "p go on  r retry for a life  q quit"
-  :paused    | false => "p go on  q quit"
-  :score     | _     => "Enter go on  q quit"
-  _          | _     => usual_keys(phase)
+  :rewinding       | true  => "←→↑ move  Space pat  p pause  r retry  q quit"
+  :paused          | true  => "p go on  r retry for a life  q quit"
+  :paused          | false => "p go on  q quit"
+  :closing_film(_) | true  => "Enter skip  r retry for a life  q quit"
+  :score           | true  => "Enter go on  r retry for a life  q quit"
+  :score           | false => "Enter go on  q quit"
+  _                | _     => usual_keys(phase)
 }
 
 table usual_keys(phase: Phase) -> Str {

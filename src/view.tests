@@ -259,6 +259,7 @@ test "the title shows the seed, and n leads by a card to the first night" {
   expect screen.text().contains("Seed 24") and screen.text().contains("n for Nine Lives")
   screen.press(each("n", "N"))
   expect screen.text().contains("NINE LIVES") and screen.text().contains("Press Enter to begin.")
+  expect screen.text().contains("r also works in the closing film and on the score card.")
   screen.press("\r\r")
   expect screen.line(0) == "Night 1 Vase 1 of 5: The kitchen jug Lives 9 Points 0 READY"
 }
@@ -309,7 +310,7 @@ test "on the fastest night, the cost of the last miss can still be read for over
 }
 
 test "all through a run, r is offered just when it works" {
-  var playing = player.nine_lives(24), offers = Set<Bool>()
+  var playing = player.nine_lives(24), offers = Set<Bool>(), late_offers = Set<Bool>()
   while playing.phase is not :title {
     for keys in ["", "p"] {
       var screen = Screen.of(playing)
@@ -318,6 +319,7 @@ test "all through a run, r is offered just when it works" {
       screen.press("r")
       expect is_offered == (screen.playing != before)
       if playing.phase is :rewinding { offers.add(is_offered) }
+      if playing.phase is :closing_film(_) | :score { late_offers.add(is_offered) }
     }
 
     if playing.phase is :rewinding {
@@ -327,7 +329,7 @@ test "all through a run, r is offered just when it works" {
     }
   }
 
-  expect offers.size == 2
+  expect offers.size == 2 and late_offers.size == 2
 }
 
 test "a run's score card shows the sum, with clean paws only if they were" {
@@ -389,4 +391,125 @@ test "a run that wasn't saved isn't listed, and doesn't become the best score" {
   expect not screen.text().contains("Best")
   screen.press("\r")
   expect screen.text().contains("Seed 25") and not screen.text().contains("Best")
+}
+
+// Starts the next rewind, pats nothing, and skips the film.
+fn Screen.idle_to_card(edit self) {
+  player.sit_through(edit @playing)
+  @press("\r")
+}
+
+fn Screen.offers_retry(edit self) -> Bool { @line(23).contains("r retry for a life") }
+
+// This starts in the closing film, and ends on the score card.
+fn Screen.expect_no_retry(edit self) {
+  for keys in ["", "\r"] {
+    @press(keys)
+    before = copy @playing
+    @press("r")
+    expect @playing == before and not @line(23).contains("retry")
+  }
+}
+
+test "r on a score card takes a life and that try's points, and the same accident is ready" {
+  var screen = Screen.of(player.nine_lives(24))
+  screen.press("\r\r")
+  (first_tags, dealt) = (screen.tags(), copy screen.playing.round)
+  screen.idle_to_card()
+  expect screen.line(0).ends_with("Lives 7 Points 33")
+  expect screen.line(23) == "Enter go on r retry for a life q quit"
+  screen.press("r")
+  expect screen.line(0) == "Night 1 Vase 1 of 5: The kitchen jug Lives 6 Points 0 READY"
+  expect screen.tags() == first_tags and screen.playing.round == dealt
+  screen.idle_to_card()
+  expect screen.line(0).ends_with("Lives 4 Points 33")
+  screen.press("\r")
+  expect screen.line(0).starts_with("Night 1 Vase 2 of 5")
+}
+
+test "R works in the closing film, the new try can have clean paws, and a whole vase is final" {
+  var screen = Screen.of(player.nine_lives(24))
+  player.sit_through(edit screen.playing)
+  expect screen.offers_retry()
+  screen.press("R")
+  expect screen.line(0).ends_with("Lives 6 Points 0 READY")
+  player.mend(edit screen.playing)
+  screen.expect_no_retry()
+  expect screen.line(0).ends_with("Lives 7 Points 200")
+}
+
+test "the closing film's offer fits beside each of its captions" {
+  var screen = Screen.of(player.nine_lives(24))
+  for _ in 0..20 { player.mend(edit screen.playing) }  // Night 5 is quick to reach its film.
+  player.sit_through(edit screen.playing)
+  for caption in ["Too late! F costs 1 life.", "The accident, as you repaired it."] {
+    expect screen.line(23) == "{caption} Enter skip r retry for a life q quit"
+    screen.wait(45)
+  }
+}
+
+test "each retry costs one life, on the card or in the rewind, and leaves nothing to record" {
+  var screen = Screen.of(player.nine_lives(24))
+  screen.idle_to_card()
+  screen.press("r\rr")
+  expect screen.line(0).ends_with("Lives 5 Points 0 READY")
+  screen.idle_to_card()
+  screen.press(each("r", "rrr"))  // A key that's held down pays once.
+  expect screen.line(0).ends_with("Lives 2 Points 0 READY")
+  expect screen.playing.unrecorded_run() is none
+}
+
+test "the last life buys no retry in the film or on the card" {
+  var screen = Screen.of(player.nine_lives(24))
+  for _ in 0..2 {
+    screen.idle_to_card()
+    screen.press("r")
+  }
+
+  player.sit_through(edit screen.playing)
+  screen.expect_no_retry()
+  expect screen.line(0).ends_with("Lives 1 Points 33")
+}
+
+test "a retry keeps the earlier vase's points, and the last screen has the retried vase once" {
+  var screen = Screen.of(player.nine_lives(24))
+  for _ in 0..2 { screen.idle_to_card() }
+  expect screen.line(0).ends_with("Lives 4 Points 58")
+  screen.press("r")
+  expect screen.line(0).starts_with("Night 1 Vase 2 of 5")
+  expect screen.line(0).ends_with("Lives 3 Points 33 READY")
+  player.sit_through(edit screen.playing)
+  screen.expect_no_retry()
+  expect screen.line(0).ends_with("Lives 0 Points 58")
+  screen.press("\r")
+  expect screen.line(12) == "33% 25%"
+}
+
+test "a retry of a night's last vase stays in that night" {
+  var screen = Screen.of(player.nine_lives(24))
+  for _ in 0..4 { player.mend(edit screen.playing) }
+  screen.idle_to_card()
+  expect screen.line(0).ends_with("Lives 2 Points 812")
+  screen.press("r")
+  expect screen.line(0).starts_with("Night 1 Vase 5 of 5")
+  expect screen.line(0).ends_with("Lives 1 Points 800 READY")
+  player.mend(edit screen.playing)
+  expect screen.line(0).ends_with("Lives 2 Points 1000 PLAY >")
+  screen.press("\r\r")
+  expect screen.line(0).starts_with("Night 2 Vase 1 of 5")
+}
+
+test "in the ordinary game, r on a score card is free, whether or not the vase is whole" {
+  var screen = Screen.of(Game.new(24))
+  if each(true, false) {
+    player.mend(edit screen.playing)
+  } else {
+    player.sit_through(edit screen.playing)
+  }
+
+  expect screen.line(23).ends_with("Enter skip q quit")
+  screen.press("\r")
+  expect screen.line(23) == "Enter go on r retry q quit"
+  screen.press("r")
+  expect screen.playing == player.ready_game(0, seed: 24)
 }
