@@ -179,15 +179,14 @@ fn Game.next_vase(edit self) {
 pub fn Game.can_retry(self) -> Bool {
   claim if @run is some(run) {
     has_hole = any cell in 0..@round.repair.owners.size { @round.repair.is_hole(cell) }
-    is_late_retry = @phase is :closing_film(_) | :score and has_hole and run.scores.size < 25
+    is_late_retry = @phase is :closing_film(_) | :score and has_hole
     result == (run.lives >= 2 and (@phase is :rewinding | :paused or is_late_retry))
   }
 
   run = @run else return @phase is not :title | :tally
   run.can_afford_retry() and match @phase {
     :rewinding | :paused => true
-    // A run that doesn't go on has been recorded by now.
-    :closing_film(_) | :score => @round.repair.percent_saved() < 100 and run.goes_on()
+    :closing_film(_) | :score => @round.repair.percent_saved() < 100
     :title | :briefing | :opening_film(_) | :ready | :tally => false
   }
 }
@@ -224,10 +223,12 @@ pub fn Game.unrecorded_run(self) -> Entry? {
   Entry { points: run.points(), vases: run.scores.size, seed: @seed }
 }
 
-// Returns whether a run's last rewind has ended, and it has yet to be recorded.
-pub fn Game.is_record_due(self) -> Bool {
-  @record is :pending and @phase is :closing_film(_) and @run is some(run) and not run.goes_on()
+// Returns whether a run's last rewind has ended, and can no longer be retried.
+fn Game.is_run_over(self) -> Bool {
+  @is_rewound() and @run is some(run) and not run.goes_on() and not @can_retry()
 }
+
+pub fn Game.is_record_due(self) -> Bool { @record is :pending and @is_run_over() }
 
 pub fn Game.note_ranked(edit self, best: Best, place: Size?) {
   @best = best

@@ -389,3 +389,15 @@ test "a run is due to be recorded as its last rewind ends, and not as its last l
   if each(true, false) { game.note_ranked(Best.new(), none) } else { game.note_unsaved("why") }
   expect not game.is_record_due() and game.unrecorded_run() is none
 }
+
+test "a run isn't due to be recorded while its 25th vase can be retried" {
+  var game = player.nine_lives(24)
+  for _ in 0..24 { player.mend(edit game) }
+  player.sit_through(edit game)
+  for _ in ["closing film", "score card"] {
+    expect game.lives() == 2 and game.can_retry() and not game.is_record_due()
+    game.go_on()
+  }
+
+  expect game.is_record_due() and game.the_run().is_won() and not game.can_retry()
+}

@@ -6,13 +6,17 @@ import ./main
 import ./player
 
 // Drawing a whole run is slow, so the machine has programs that start partway through one.
-type HeadStart = one_vase_in | nearly_lost | clean_paws
+type HeadStart = one_vase_in | two_vases_in | nearly_lost | clean_paws | last_vase_holed
 
 fn HeadStart.game(self) -> Game {
   var playing = player.nine_lives(if self is :clean_paws { 3 } else { 24 })
   match self {
     :one_vase_in => {
       player.sit_through(edit playing)
+      playing.go_on()
+    }
+    :two_vases_in => {
+      for _ in 0..2 { player.sit_through(edit playing) }
       playing.go_on()
     }
     :nearly_lost => {
@@ -23,6 +27,11 @@ fn HeadStart.game(self) -> Game {
     :clean_paws => {
       player.mend(edit playing)
       player.start_rewind(edit playing)
+    }
+    :last_vase_holed => {
+      for _ in 0..24 { player.mend(edit playing) }
+      player.start_rewind(edit playing)
+      while playing.round.time() > -0.5 { playing.tick() }
     }
   }
 
@@ -180,5 +189,68 @@ test "whatever fails as two games leave together, no run is lost or doubled" wit
     saved = read_file("scores") else panic("the file is gone")
     count = saved.count("33 1 24")
     expect said_saved <= count <= 2 and saved == "900 6 1\n{"33 1 24\n".repeat(count)}20 1 9\n"
+  })
+}
+
+test "a vase that's retried from its card is left out of the file" with scenarios {
+  (start, saved) = each<(HeadStart, Text?)>((:one_vase_in, none), (:two_vases_in, "33 1 24\n"))
+  on_machine(() => {
+    game = Window.at(start)
+    game.press("r")
+    expect game.shows("READY") and game.leave() == 0 and read_file("scores") == saved
+  })
+}
+
+test "a run that's lost in a retry has that vase in the file once" with scenarios {
+  set_time_limit(120s)
+  on_machine(() => {
+    game = Window.at(:two_vases_in)
+    game.press("r\r")
+    wait(30s)
+    expect game.shows("Lives 0 Points 58") and read_file("scores") == "58 2 24\n"
+    expect game.leave() == 0 and read_file("scores") == "58 2 24\n"
+  })
+}
+
+// Stops in the 25th vase's closing film, with two lives.
+fn window_before_last_card() -> Window {
+  game = Window.at(:last_vase_holed)
+  wait(500ms)
+  expect game.shows("Points 14060 PLAY >") and game.shows("r retry for a life")
+  expect read_file("scores") is none
+  game
+}
+
+test "a win that could be retried is recorded as the last screen comes" with scenarios {
+  set_time_limit(120s)
+  on_machine(() => {
+    game = window_before_last_card()
+    game.press("\r")
+    expect game.shows("r retry for a life") and read_file("scores") is none
+    game.press(each("\r", "\r\r\r"))  // The extra keys mustn't start a new game before the save.
+    expect game.shows("1 14060 25 24 < this run") and read_file("scores") == "14060 25 24\n"
+    expect game.leave() == 0 and read_file("scores") == "14060 25 24\n"
+  })
+}
+
+test "leaving records the 25th vase, unless it's being retried" with scenarios {
+  set_time_limit(120s)
+  (keys, saved) = each(("", "14060 25 24\n"), ("\r", "14060 25 24\n"), ("r", "14000 24 24\n"))
+  on_machine(() => {
+    game = window_before_last_card()
+    game.press(keys)
+    expect game.leave() == 0 and read_file("scores") == saved
+  })
+}
+
+test "a retry of the 25th vase can lose the run, which is recorded once" with scenarios {
+  set_time_limit(120s)
+  on_machine(() => {
+    game = window_before_last_card()
+    game.press("r\r")
+    wait(16s)
+    expect game.shows("Lives 0 Points 14060 PLAY >") and read_file("scores") == "14060 25 24\n"
+    game.press("\r\r")
+    expect game.shows("You lost.") and game.leave() == 0 and read_file("scores") == "14060 25 24\n"
   })
 }

@@ -28,19 +28,26 @@ pub fn show(edit playing: Game, has_color: Bool = true) {
       if is_pressed(key) { playing.play(move) }
     }
 
-    if is_pressed(:enter) { playing.go_on() }
+    if is_pressed(:enter) {
+      playing.go_on()
+      hand_over_if_due(playing)
+    }
+
     if is_pressed(:char('n')) { playing.choose_nine_lives() }
     if is_pressed(:char('p')) { playing.toggle_pause() }
     if is_pressed(:char('r')) { playing.retry() }
     if playing.is_moving() and ui.every("tick", tick) {
       playing.tick()
-
-      // main does the saving, since a panic here would undo the note that it had been done.
-      if playing.is_record_due() { ui.hand_over() }
+      hand_over_if_due(playing)
     }
 
     ui.canvas((edit frame) => put_centered(edit frame, screens.draw(playing, scale, has_color)))
   })
+}
+
+// main does the saving, since a panic here would undo the note that it had been done.
+fn hand_over_if_due(playing: Game) {
+  if playing.is_record_due() { ui.hand_over() }
 }
 
 // A capital counts as its small letter, since Caps Lock may be on.

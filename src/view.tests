@@ -36,6 +36,7 @@ fn Screen.tags(edit self) -> Text {
 }
 
 fn Screen.press(edit self, keys: Str) {
+  _ = @session.take_hand_over()  // Until then, the view would get no keys.
   @session.send_keys(keys)
   _ = @text()
 }
@@ -358,6 +359,7 @@ test "the top line fits all the way to a win, and only night 1 explains the mark
     points += 200 * night
   }
 
+  screen.playing.note_ranked(Best.new(), none)  // main would have recorded it by now.
   screen.press("\r\r")
   expect screen.text().contains("You won!") and screen.text().contains("You made 15000 points.")
 }
