@@ -330,15 +330,16 @@ fn shards_told_lost(round: Round) -> Size {
 
 type SloppyPace = Size where 3 <= it <= 18
 
-test "whatever keys are pressed, lives and points match a plain account of the run" (
+test "whatever keys are pressed, lives, points and vases match a plain account of the run" (
   seed: u32,
   ticks_per_key: SloppyPace,
 ) {
   set_time_limit(120s)
   var game = player.nine_lives(seed), rng = random.new(seed)
-  var lives_at_start = 9, points = 0, vases = 0
+  var lives_at_start = 9, points = 0, vases = 0, shelf = List<Repair>()
   while lives_at_start > 0 and vases < 25 {
     player.start_rewind(edit game)
+    dealt = copy game.round
     var lives = lives_at_start, is_clean = true
     while game.phase is not :closing_film(_) {
       expect game.lives() == lives and game.points() == points
@@ -363,8 +364,20 @@ test "whatever keys are pressed, lives and points match a plain account of the r
 
     is_whole = shards_told_lost(game.round) == 0
     earned = game.round.repair.percent_saved() * (vases / 5 + 1)
-    points += if is_whole and is_clean { 2 * earned } else { earned }
     lives_at_start = if is_whole and lives < 9 { lives + 1 } else { lives }
+    if rng.chance(0.5) { game.watch() }
+    if rng.chance(0.4) {
+      game.retry()
+      if not is_whole and lives >= 2 {
+        lives_at_start -= 1
+        expect game.phase is :ready and game.round == dealt
+        continue
+      }
+    }
+
+    points += if is_whole and is_clean { 2 * earned } else { earned }
+    if vases % 5 == 0 { shelf.clear() }
+    shelf.push(game.round.repair)
     vases += 1
     game.watch()
     game.go_on()
@@ -372,6 +385,7 @@ test "whatever keys are pressed, lives and points match a plain account of the r
   }
 
   expect game.phase is :tally and game.the_run().is_won() == (lives_at_start > 0)
+  expect game.finished == shelf
 }
 
 test "a run is due to be recorded as its last rewind ends, and not as its last life goes" {

@@ -254,3 +254,16 @@ test "a retry of the 25th vase can lose the run, which is recorded once" with sc
     expect game.shows("You lost.") and game.leave() == 0 and read_file("scores") == "14060 25 24\n"
   })
 }
+
+test "nothing is saved of an ordinary game after a retry from its score card" with scenarios {
+  set_time_limit(120s)
+  on_machine(() => {
+    game = Window.open("--seed 24 --scores scores")
+    game.press("\r\r\r")
+    wait(31s)
+    game.press("\r")
+    expect game.shows("You saved 33%")
+    game.press("r")
+    expect game.shows("READY") and game.leave() == 0 and read_file("scores") is none
+  })
+}

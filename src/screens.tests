@@ -419,3 +419,31 @@ test "each of a run's cards is shown at any scale" {
     expect draw(playing, scale).text().contains(text)
   }
 }
+
+// Goes on to the rewind, and plays only its first few breaks.
+fn Game.mend_only(edit self, break_count: Size) {
+  player.start_rewind(edit self)
+  while @phase is :rewinding {
+    if @round.outcomes.size < break_count and player.next_move(@round) is some(move) { @play(move) }
+    @tick()
+  }
+}
+
+test "a run's last screen shows a retried vase as its latest try left it, for better or worse" {
+  (first_joins, second_joins) = each((0, 3), (0, 1), (1, 0))
+  var playing = player.nine_lives(24)
+  player.mend(edit playing)
+  playing.mend_only(first_joins)
+  first_percent = expected_percent(playing.round)
+  if each(true, false) { playing.go_on() }
+  playing.retry()
+  playing.mend_only(second_joins)
+  played = playing.round
+  expect playing.level_index == 1 and expected_percent(played) != first_percent
+  while playing.phase is not :tally {
+    if playing.phase is :rewinding { playing.tick() } else { playing.go_on() }
+  }
+
+  expect Sight.new(draw(playing, 1)).glazed(:amphora) == expected_vase(played, 16)
+  expect_colorless_vase(playing, played, 16)
+}
