@@ -39,7 +39,9 @@ pub type Game {
   pub readonly best: Best = Best.new(),
 }
   claim @round.is_up_to_date()
-  claim if @phase is :title { @night == 1 and @level_index == 0 and @run is none }
+  claim if @phase is :title {
+    @night == 1 and @level_index == 0 and @run is none and @finished.is_empty()
+  }
   // A run has one score for each vase whose rewind has ended.
   claim if @run is some(run) {
     run.scores.size == @earlier_vases() + if @is_rewound() { 1 } else { 0 }
@@ -48,6 +50,15 @@ pub type Game {
   claim every pub method except [tick, retry] {
     if old @run is not none and old @phase is not :tally { @run == old @run }
   }
+  // Nothing changes a run once it's due to be recorded.
+  claim every pub method {
+    if (old self).is_final() { @run is none or (@run == old @run and @is_final()) }
+  }
+  // A vase joins the finished only as the player leaves its card, when no more tries can follow.
+  claim every pub method except [go_on] { @finished == old @finished }
+  claim if @run is not none {
+    @finished.size == @level_index + if @phase is :tally { 1 } else { 0 }
+  }
   // A run that has been recorded stays so.
   claim every pub method {
     if old @record is not :pending { @record is not :pending or @run is none }
@@ -55,7 +66,18 @@ pub type Game {
 
 spec fn Game.earlier_vases(self) -> Int { 5 * (@night - 1) + @level_index }
 
-fn Game.is_rewound(self) -> Bool { @phase is :closing_film(_) | :score | :tally }
+spec fn Game.is_rewound(self) -> Bool { @phase is :closing_film(_) | :score | :tally }
+
+spec fn Game.allows_paid_retry(self) -> Bool {
+  has_hole = any cell in 0..@round.repair.owners.size { @round.repair.is_hole(cell) }
+  is_in_time = @phase is :rewinding | :paused or (@phase is :closing_film(_) | :score and has_hole)
+  is_in_time and @run is some(run) and run.lives >= 2
+}
+
+spec fn Game.is_final(self) -> Bool {
+  has_ended = @is_rewound() and @run is some(run) and (run.lives == 0 or run.scores.size == 25)
+  has_ended and not @allows_paid_retry()
+}
 
 pub fn Game.new(seed: u32, take best: Best = Best.new()) -> Game {
   Game { seed, round: new_round(seed, 0), best }
@@ -143,6 +165,12 @@ pub fn Game.choose_nine_lives(edit self) {
 
 // Goes on to whatever is next, which skips a film.
 pub fn Game.go_on(edit self) {
+  claim if old @phase is :score and @night == old @night {
+    @finished == old @finished + [(old @round).repair]
+  }
+
+  claim if old @phase is not :score | :tally { @finished == old @finished }
+
   match @phase {
     :title | :briefing => @phase = :opening_film(0)
     :opening_film(_) => @phase = :ready
@@ -177,11 +205,7 @@ fn Game.next_vase(edit self) {
 }
 
 pub fn Game.can_retry(self) -> Bool {
-  claim if @run is some(run) {
-    has_hole = any cell in 0..@round.repair.owners.size { @round.repair.is_hole(cell) }
-    is_late_retry = @phase is :closing_film(_) | :score and has_hole
-    result == (run.lives >= 2 and (@phase is :rewinding | :paused or is_late_retry))
-  }
+  claim if @run is not none { result == @allows_paid_retry() }
 
   run = @run else return @phase is not :title | :tally
   run.can_afford_retry() and match @phase {
@@ -195,8 +219,9 @@ pub fn Game.can_retry(self) -> Bool {
 pub fn Game.retry(edit self) {
   // A retry takes one life, but never the last. Only the earlier vases keep their scores.
   claim if old @run is some(was) {
-    if (old self).can_retry() {
+    if (old self).allows_paid_retry() {
       @phase is :ready
+        and @earlier_vases() == (old self).earlier_vases()
         and @run is some(run)
         and run.lives == was.lives - 1 >= 1
         and run.scores == was.scores[..@earlier_vases()]
@@ -206,10 +231,9 @@ pub fn Game.retry(edit self) {
   }
 
   if not @can_retry() { return }
-  was_scored = @is_rewound()
   if edit @run is some(run) {
     run.pay_for_retry()
-    if was_scored { run.take_back_vase() }
+    if @phase is :closing_film(_) | :score { run.take_back_vase() }
   }
 
   @round = new_round(@seed, @level_index, @night)
@@ -223,12 +247,14 @@ pub fn Game.unrecorded_run(self) -> Entry? {
   Entry { points: run.points(), vases: run.scores.size, seed: @seed }
 }
 
-// Returns whether a run's last rewind has ended, and can no longer be retried.
-fn Game.is_run_over(self) -> Bool {
-  @is_rewound() and @run is some(run) and not run.goes_on() and not @can_retry()
-}
+// Returns whether a run has ended, with no retry left, and has yet to be recorded.
+pub fn Game.is_record_due(self) -> Bool {
+  claim result == (@record is :pending and @is_final())
 
-pub fn Game.is_record_due(self) -> Bool { @record is :pending and @is_run_over() }
+  run = @run else return false
+  is_scored = @phase is :closing_film(_) | :score | :tally
+  @record is :pending and is_scored and not run.goes_on() and not @can_retry()
+}
 
 pub fn Game.note_ranked(edit self, best: Best, place: Size?) {
   @best = best

@@ -366,9 +366,11 @@ test "whatever keys are pressed, lives, points and vases match a plain account o
     earned = game.round.repair.percent_saved() * (vases / 5 + 1)
     lives_at_start = if is_whole and lives < 9 { lives + 1 } else { lives }
     if rng.chance(0.5) { game.watch() }
+    may_retry = not is_whole and lives >= 2
+    expect screens.draw(game, 1).text().lines()[23].contains("r retry for a life") == may_retry
     if rng.chance(0.4) {
       game.retry()
-      if not is_whole and lives >= 2 {
+      if may_retry {
         lives_at_start -= 1
         expect game.phase is :ready and game.round == dealt
         continue
