@@ -29,8 +29,10 @@ fn Window.next_output(self) -> List<u8>? {
   tasks.limit_waits(10s, () => terminal.next())
 }
 
+pub fn Window.shows(self, text: Str) -> Bool { @screen.frame(0).text().contains(text) }
+
 pub fn Window.wait_for(edit self, text: Str) {
-  while not @screen.frame(0).text().contains(text) {
+  while not @shows(text) {
     output = @next_output() catch _ { none }
     _ = @screen.push(output else panic("it didn't show {text}, but {@screen.frame(0).text()}"))
   }
