@@ -39,12 +39,15 @@ accidents. Each later one has new ones, with more breaks and less time, and from
 need quick hands.
 
 - **Lives.** You start with nine. Each shard that you lose costs one, and a whole vase gives one back,
-  up to nine. In a rewind or a pause, r starts it again for one life, if you have two or more. At zero
-  you finish that vase, and the run is over. Finish all 25 with a life left to win.
+  up to nine. At zero you finish that vase, and the run is over. Finish all 25 with a life left to win.
+- **Retries.** If you have two lives or more, r starts the same accident again for one life. It works in
+  a rewind or a pause, and if the vase has a hole, also in the closing film and on the score card. That
+  try's points come off, and the new one earns its own, better or worse. Lost lives stay lost.
 - **Points.** A vase earns its percent times the night's number. "Clean paws" doubles that: the vase
   is whole, and no pat in this try hit a tag marked `! !`. A perfect run makes 15000.
-- **Best runs.** A run is recorded as it ends, or when you leave with a vase finished. The best five
-  are kept, each as a line of points, vases finished and seed, such as `79 3 24`.
+- **Best runs.** A run is recorded as it ends, or when you leave with a vase finished. If the 25th
+  vase can be retried, the run ends when you go on from its score card. The best five are kept, each as
+  a line of points, vases finished and seed, such as `79 3 24`.
 
 Without `--scores`, the file is `~/.local/share/unbreak/scores`. If XDG_DATA_HOME is set, or else
 Windows' LOCALAPPDATA, it's `unbreak/scores` in that folder. A file that's damaged, or can't be read or
@@ -75,9 +78,14 @@ Of a round, whatever keys you press, in src/round.stet and src/referee.stet:
 Of a run of Nine Lives, in src/game.stet, src/run.stet, src/best.stet and src/main.stet:
 - Lives stay from zero to nine, and only a tick or a retry changes them. A tick takes one for each shard
   that wasn't already lost in this try, and gives one back if it ends a whole vase's rewind.
-- A retry works just in a rewind or a pause with two lives or more, and takes one life and no points.
-- A run has one score for each vase whose rewind has ended, and its points are their sum. Each is the
-  vase's percent times the night, doubled just if it's whole and every pat that hit a piece helped it.
+- A retry works just with two lives or more, in a rewind or a pause, or in the closing film or on the
+  score card of a vase with a hole. It takes exactly one life, so never the last. It stays on the same
+  vase of the same night, and takes away that vase's score and no other.
+- A run has one score for each vase whose latest rewind has ended, and its points are their sum. Each is
+  the vase's percent times the night, doubled just if it's whole and every pat that hit a piece helped it.
+- A vase is put aside for the last screen once, as it is when you go on from its score card, and a retry
+  changes none that were put aside. Drawing them is only tested.
+- Once a run has ended and is due to be recorded, nothing changes its lives or points.
 - The best runs are five at most, with the most points first. A new one goes behind all that have as
   many, and an old one leaves only if it was fifth and the new one beats it.
 - The step that records a run tries to save it once at most, and never if that has been tried before.
@@ -106,8 +114,9 @@ knock one off its course, and that the game keeps ticking.
   late and presses five keys a second. It makes 40 fixed accidents' vases whole at the first try, and
   generated ones with one retry at most, on night 1 or 2. On later nights, a player with no
   delay and a key at every tick makes generated ones whole. Nothing proves that of every accident.
-- **Runs.** Lives and points match a plain account in generated runs. That a run starts with nine
-  lives, its nights, how it ends and its screens are only tested.
+- **Runs.** Lives, points and the last screen's vases match a plain account in generated runs, with
+  retries. That a run starts with nine lives, its nights, how it ends and its screens are only tested. So
+  are that a retry deals the same accident, and that r is offered just when it works.
 - **The scores file.** Its lines read back as they were written. On a simulated disk, no run is lost or
   doubled when two games leave together, one is killed, the power fails or the disk is full.
 - The cracks, the flights, the cat's moves and the keys.
