@@ -61,41 +61,47 @@ Of the vase, in src/repair.stet, which is the only code that can move a cell bet
 - A cell is a hole exactly when its shard was lost, alone or as a part of a larger piece.
 - The score is 100% exactly when there are no holes.
 
-Of a round, whatever keys you press, in src/round.stet and src/referee.stet:
-- Each tick takes time back, by three steps at most, until the round is over.
-- No break is still open once its moment has come.
+Of one try at a vase, however the cat moves, in src/round.stet and src/referee.stet:
+- Each tick of the game takes time back by one to three steps, until the rewind ends.
+- Every break is mended or missed by the time its moment has come.
 - What's joined stays joined, and what's lost stays lost.
-- A piece is never lost while it's on course, or before its moment.
-- Only a pat changes how many pats a piece needs, and only for the piece that it hits. If it's
-  toward that piece's course, the piece needs one fewer, and otherwise it doesn't.
+- A piece is never lost before its moment, or while it's on course. The larger piece that it joins may be.
+- Only a pat changes how many pats a piece needs, and only for the piece that it hits. That piece
+  needs one fewer exactly when the pat is toward its course.
 - A pat hits only a loose piece with a cell in the paw's reach, and a hole isn't a cell. If there's
   such a piece, on course or not, it hits one, unless that's the finished vase. The paw reaches from
   a pixel below the cat's feet to 11 above them, at most.
-- A key never moves a piece before the next tick.
-- Each time that two matching pieces are judged, they join exactly if they're found to touch, or if
+- A pat doesn't move its piece until the next tick.
+- Whenever the game checks two matching pieces, they join exactly if it finds them touching, or if
   it's their moment and they need the same pats. So a pat counts while its piece is still sliding.
 
 Of a run of Nine Lives, in src/game.stet, src/run.stet, src/best.stet and src/main.stet:
-- Lives stay from zero to nine, and only a tick or a retry changes them. A tick takes one for each shard
-  that wasn't already lost in this try, and gives one back if it ends a whole vase's rewind.
-- A retry works just with two lives or more, in a rewind or a pause, or in the closing film or on the
-  score card of a vase with a hole. It takes exactly one life, so never the last. It stays on the same
-  vase of the same night, and takes away that vase's score and no other.
-- A run has one score for each vase whose latest rewind has ended, and its points are their sum. Each is
-  the vase's percent times the night, doubled just if it's whole and every pat that hit a piece helped it.
-- A vase is put aside for the last screen once, as it is when you go on from its score card, and a retry
-  changes none that were put aside. Drawing them is only tested.
-- Once a run has ended and is due to be recorded, nothing changes its lives or points.
+- Lives stay from zero to nine. A lost shard takes one, just once in a try, and a whole vase gives one
+  back as its rewind ends. Nothing else changes them but a retry.
+- A retry needs two lives or more. It then works in a rewind or a pause, and if the vase has a hole, in
+  its closing film or on its score card. Anywhere else it does nothing.
+- A retry takes exactly one life, so never the last. You keep your place in the run, and lose that
+  vase's points and no others.
+- A run's points are the sum of its finished vases', each counted once. A vase earns its percent times
+  the night's number. That's doubled only if it's whole and every pat that hit a piece helped it.
+- The last screen is given the vases of the run's last night, each as it was when you went on from its
+  score card.
+- Once a run has ended and no retry is left, nothing changes its lives or points.
 - The best runs are five at most, with the most points first. A new one goes behind all that have as
   many, and an old one leaves only if it was fifth and the new one beats it.
-- The step that records a run tries to save it once at most, and never if that has been tried before.
-  When that step runs, and what then reaches the file, are only tested.
+- The step that records a run never tries to save it a second time.
 
-The proofs count ticks and pats, and stop short of positions and the screen. That two patches of
-pixels touch just when they overlap or share a side is proved. Where the pixels are, the shortcut
-that skips pairs which are far apart, and that pieces are judged at each instant before their moment
-are only tested. So are the rest of the paw's reach, which of several pieces a pat picks, that it can
-knock one off its course, and that the game keeps ticking.
+The proofs stop short of these jobs, which are only tested:
+- **The percent** of a vase with holes. It's only proved not to be 100.
+- **Starting and ending a try:** that a retry deals the same accident afresh, that each try starts with
+  clean paws, that the game keeps ticking, and that a rewind doesn't end before its last break.
+- **Touching:** where a piece's pixels are, that pieces are checked at each instant, and the shortcut that
+  skips pairs which are far apart. Given the pixels, it's proved that they touch just when they overlap
+  or share a side.
+- **Patting:** the rest of the paw's reach, which of several pieces a pat picks, and that it can knock
+  one off its course.
+- **Saving:** that a run is saved at all, when it is, and what reaches the file.
+- **The keys, and all that's drawn,** including the last screen and when r is offered.
 
 ## What's only tested
 - **Meeting.** At each tick of generated rounds, pieces join just when their pixels meet, and a real
@@ -115,8 +121,7 @@ knock one off its course, and that the game keeps ticking.
   generated ones with one retry at most, on night 1 or 2. On later nights, a player with no
   delay and a key at every tick makes generated ones whole. Nothing proves that of every accident.
 - **Runs.** Lives, points and the last screen's vases match a plain account in generated runs, with
-  retries. That a run starts with nine lives, its nights, how it ends and its screens are only tested. So
-  are that a retry deals the same accident, and that r is offered just when it works.
+  retries. That a run starts with nine lives, its nights, how it ends and its screens are only tested.
 - **The scores file.** Its lines read back as they were written. On a simulated disk, no run is lost or
   doubled when two games leave together, one is killed, the power fails or the disk is full.
 - The cracks, the flights, the cat's moves and the keys.
