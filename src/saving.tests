@@ -1,6 +1,7 @@
 // These tests run games as processes on a simulated machine, where they share a disk.
+import io
 import extra/tui
-import server/scenarios { HostProcess, read_file, start_command, wait, write_file }
+import server/scenarios { HostProcess, main_host, read_file, start_command, wait, write_file }
 import ./game { Game }
 import ./main
 import ./player
@@ -265,5 +266,14 @@ test "nothing is saved of an ordinary game after a retry from its score card" wi
     expect game.shows("You saved 33%")
     game.press("r")
     expect game.shows("READY") and game.leave() == 0 and read_file("scores") is none
+  })
+}
+
+test "a folder that --scores names is called a folder, and left empty" with scenarios {
+  on_machine(() => {
+    main_host().run_function(() => io.make_folders("scores"))
+    game = Window.at(:one_vase_in)
+    expect game.leave() == 0 and game.process.terminal_output().contains("it's a folder")
+    expect main_host().run_function(() => io.list_names("scores")).is_empty()
   })
 }
