@@ -1,3 +1,4 @@
+import file_details
 import system { FakeDisk, FakeEnv }
 import tasks
 
@@ -40,6 +41,60 @@ test "a device isn't read, since it might never answer" {
   device: ScoreFile = :named("/dev/null")
   expect device.read() fails io.Error { reason: :not_file, .. }
   expect device.add(idle_run) fails io.Error { reason: :not_file, .. }
+}
+
+// All that can stand in the way of a save, and what the player should hear of it.
+table Obstacle | reason: Str {
+  folder       | "it's a folder"
+  pipe         | "it's a pipe, a socket or a device"
+  device       | "it's a pipe, a socket or a device"
+  damaged      | "the scores file is damaged"
+  huge         | "too large"
+  unreadable   | "access is denied"
+  read_only    | "access is denied"
+  no_folder    | "no such file or folder"
+  in_a_file    | "isn't a folder"
+}
+
+fn Obstacle.make(self) -> Path {
+  match self {
+    :folder => io.make_folders("it")
+    :pipe => file_details.make_pipe("it", 0o600)
+    :device => return "/dev/null"
+    :damaged => io.save("it", "hello")
+    :huge => io.save("it", five.repeat(10_000))
+    :unreadable | :read_only => {
+      io.save("it", five)
+      file_details.chmod("it", if self is :read_only { 0o400 } else { 0 })
+    }
+    :no_folder => return "it/scores"
+    :in_a_file => {
+      io.save("it", five)
+      return "it/scores"
+    }
+  }
+
+  "it"
+}
+
+test "whatever is in the way, even behind a link, is named truly and left as it is" {
+  obstacle = each(Obstacle.all)
+  var path = obstacle.make(), true_reason = obstacle.reason
+  if each(false, true) {
+    file_details.make_symlink(path, "link")
+    path = "link"
+    if obstacle is :no_folder { true_reason = "it's a link to a file that's missing" }
+  }
+
+  files = copy Fs.files
+  reason = {
+    _ = ScoreFile.named(path).add(idle_run)
+    "it was saved"
+  } catch e {
+    "{e}"
+  }
+
+  expect reason.contains(true_reason) and Fs.files == files
 }
 
 test "the usual place follows XDG_DATA_HOME or else HOME, and only a save makes its folder" {
