@@ -11,6 +11,12 @@ pub Damaged is Shown {
   fn text(self) -> LogLine { "the scores file is damaged" }
 }
 
+pub type BrokenLink {}
+
+pub BrokenLink is Shown {
+  fn text(self) -> LogLine { "it's a link to a file that's missing and can't be made" }
+}
+
 // Five runs take 100 bytes at most, so a huge file that was named by mistake needn't be read.
 const max_bytes = 65_536
 
@@ -26,12 +32,17 @@ pub fn ScoreFile.read(self) -> Best {
 pub fn ScoreFile.add(self, entry: Entry) -> (Best, Size?) {
   if self is :usual { io.make_folders(usual_folder()) }
   var best = Best.new(), place: Size? = none
-  io.update(@path(), max_bytes, wait_for_turn, contents => {
+  path = @path()
+  io.update(path, max_bytes, wait_for_turn, contents => {
     saved = contents else []
     best = Best.decode(saved) else fail Damaged {}
     place = best.add(entry)
     if place is none { copy saved } else { best.encode() }
-  })
+  }) catch io.Error(e) {
+    // A save says that access is denied even if a link only leads into a missing folder.
+    if e.reason is :denied and is_broken_link(path) { fail BrokenLink {} }
+    fail e
+  }
 
   (best, place)
 }
@@ -43,8 +54,15 @@ fn ScoreFile.path(self) -> Path {
   }
 
   // Reading a pipe or a terminal would hold up the game for good.
-  if io.stat(path) is some(found) and found.kind is not :file { fail io.error(path, :not_file) }
+  if io.stat(path) is some(found) and found.kind is not :file {
+    fail io.error(path, if found.kind is :folder { :is_folder } else { :not_file })
+  }
+
   path
+}
+
+fn is_broken_link(path: Path) -> Bool {
+  io.stat(path) is none and io.stat_no_follow(path) is not none
 }
 
 fn usual_folder() -> Path {
