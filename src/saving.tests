@@ -1,4 +1,5 @@
 // These tests run games as processes on a simulated machine, where they share a disk.
+import file_details
 import io
 import extra/tui
 import server/scenarios { HostProcess, main_host, read_file, start_command, wait, write_file }
@@ -275,5 +276,35 @@ test "a folder that --scores names is called a folder, and left empty" with scen
     game = Window.at(:one_vase_in)
     expect game.leave() == 0 and game.process.terminal_output().contains("it's a folder")
     expect main_host().run_function(() => io.list_names("scores")).is_empty()
+  })
+}
+
+fn link(target: Path, at: Path) {
+  main_host().run_function(() => file_details.make_symlink(target, at))
+}
+
+fn is_link(path: Path) -> Bool {
+  main_host().run_function(() => io.stat_no_follow(path)?.kind == :link)
+}
+
+test "the usual file may be a link to another folder, and stays one" with scenarios {
+  set_time_limit(120s)
+  usual: Path = "/home/cat/.local/share/unbreak/scores"
+  (option, is_damaged) = each(("", false), ("--scores {usual.display()}", false), ("", true))
+  on_machine(() => {
+    write_file(
+      "/dotfiles/best",
+      if is_damaged { "hello" } else { "900 6 1\n500 4 2\n79 3 7\n60 2 8\n20 1 9\n" },
+    )
+    main_host().run_function(() => io.make_folders("/home/cat/.local/share/unbreak"))
+    link("/dotfiles/best", usual)
+    game = Window.open("--seed 24 {option}")
+    expect game.shows("Best score 900") != is_damaged
+    game.press("n\r\r\r")
+    wait(31s)
+    expect game.leave() == 0 and is_link(usual)
+    expect read_file("/dotfiles/best")
+      == if is_damaged { "hello" } else { "900 6 1\n500 4 2\n79 3 7\n60 2 8\n33 1 24\n" }
+    expect game.process.terminal_output().contains("the scores file is damaged") == is_damaged
   })
 }
