@@ -45,14 +45,8 @@ fn play_from(name: Str) -> u8 {
   main.play(start.game(), :named("scores"))
 }
 
-fn on_machine(story: fn()) {
-  scenarios.run(
-    main.main,
-    autostart: false,
-    settings: ["HOME=/home/cat"],
-    other_programs: play_from,
-    story,
-  )
+fn on_machine(setting: Str = "HOME=/home/cat", story: fn()) {
+  scenarios.run(main.main, autostart: false, settings: [setting], other_programs: play_from, story)
 }
 
 type Window { process: HostProcess }
@@ -306,5 +300,42 @@ test "the usual file may be a link to another folder, and stays one" with scenar
     expect read_file("/dotfiles/best")
       == if is_damaged { "hello" } else { "900 6 1\n500 4 2\n79 3 7\n60 2 8\n33 1 24\n" }
     expect game.process.terminal_output().contains("the scores file is damaged") == is_damaged
+  })
+}
+
+// The ways in which a player's links can lead from the usual place to /dotfiles/scores.
+type Linking = file | missing_file | chain | folder
+
+test "wherever the usual place is, a run goes where its links lead, and nowhere else"
+    with scenarios {
+  set_time_limit(120s)
+  (setting, parent) = each<(Str, Path)>(
+    ("HOME=/home/cat", "/home/cat/.local/share"),
+    ("XDG_DATA_HOME=/data", "/data"),
+    ("LOCALAPPDATA=/local", "/local"),
+  )
+  linking = each(Linking.all)
+  on_machine(setting, () => {
+    write_file("/dotfiles/other", "mine")
+    earlier = if linking is :missing_file { "" } else { "900 6 1\n" }
+    if linking is not :missing_file { write_file("/dotfiles/scores", earlier) }
+    (folder, usual): (Path, Path) = ("{parent}/unbreak", "{parent}/unbreak/scores")
+    main_host()
+      .run_function(() => io.make_folders(if linking is :folder { parent } else { folder }))
+    match linking {
+      :file | :missing_file => link("/dotfiles/scores", usual)
+      :chain => {
+        link("dotfiles/scores", "/current")
+        link("/current", usual)
+      }
+      :folder => link("/dotfiles", folder)
+    }
+
+    game = Window.open("--seed 24")
+    game.press("n\r\r\r")
+    wait(31s)
+    expect game.leave() == 0 and read_file("/dotfiles/scores") == "{earlier}33 1 24\n"
+    expect is_link(if linking is :folder { folder } else { usual })
+    expect read_file("/dotfiles/other") == "mine"
   })
 }
