@@ -75,6 +75,18 @@ fn Window.leave(self, key: Str = "q") -> Int? {
   @process.wait_for_exit(10s)
 }
 
+// Returns the lines that were printed once the game had given the screen back.
+fn Window.last_words(self) -> List<Text> {
+  after =
+    @process.terminal_output().split_text("\x1b[?1049l").last() else panic("a split has a part")
+  after.lines().map(line => "{line}")
+}
+
+fn warning(points: Int, vases: Int, seed: Int, reason: Str) -> Text {
+  "unbreak: this run wasn't saved (points {points}, vases {vases}, seed {seed}): {reason}"
+}
+
+const damaged = "the scores file is damaged"
 const five = "900 6 1\n500 4 2\n79 3 7\n60 2 8\n33 1 9\n"
 
 test "a run goes in the named file or the usual one, and is the next game's best" with scenarios {
@@ -337,5 +349,24 @@ test "wherever the usual place is, a run goes where its links lead, and nowhere 
     expect game.leave() == 0 and read_file("/dotfiles/scores") == "{earlier}33 1 24\n"
     expect is_link(if linking is :folder { folder } else { usual })
     expect read_file("/dotfiles/other") == "mine"
+  })
+}
+
+test "each run that wasn't saved is listed at the end, oldest first" with scenarios {
+  set_time_limit(120s)
+  on_machine(() => {
+    write_file("scores", "hello")
+    game = Window.at(:nearly_lost)
+    wait(500ms)
+    game.press("\r\r\r")
+    expect game.shows("Seed 25")
+    game.press("n\r\r\r")
+    wait(31s)
+    game.press("\r")
+    expect game.leave() == 0 and read_file("scores") == "hello"
+    expect game.last_words() == [
+      "unbreak: this run wasn't saved (points 79, vases 3, seed 24): the scores file is damaged",
+      "unbreak: this run wasn't saved (points 34, vases 1, seed 25): the scores file is damaged",
+    ]
   })
 }
