@@ -370,3 +370,23 @@ test "each run that wasn't saved is listed at the end, oldest first" with scenar
     ]
   })
 }
+
+test "wherever and however I leave, there's one line just if my run couldn't be saved"
+    with scenarios {
+  set_time_limit(120s)
+  better_five = "80 3 1\n".repeat(5)
+  (before, after) = each(("hello", "hello"), ("", "79 3 24\n"), (better_five, better_five))
+
+  // These lead to the film, the card, the last screen, the title, an ordinary game and a new run.
+  keys = each("", "\r", "\r\r", "\r\r\r", "\r\r\r\r", "\r\r\rn\r")
+  (key, status) = each(("q", 0), ("\x03", 130), ("", 143))
+  on_machine(() => {
+    write_file("scores", before)
+    game = Window.at(:nearly_lost)
+    wait(500ms)
+    game.press(keys)
+    if key.is_empty() { game.process.signal(:term) }
+    expect game.leave(key) == status and read_file("scores") == after
+    expect game.last_words() == if before == "hello" { [warning(79, 3, 24, damaged)] } else { [] }
+  })
+}
