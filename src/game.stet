@@ -23,7 +23,9 @@ pub type Phase =
 pub type Record =
   | pending
   | ranked(Size?)  // It has this position among the best, or none if five stand ahead of it.
-  | unsaved(Text)  // This says why.
+  | unsaved
+
+pub data UnsavedRun { entry: Entry, reason: Text }
 
 pub type Game {
   pub readonly seed: u32,
@@ -37,6 +39,8 @@ pub type Game {
   pub readonly run: Run? = none,
   pub readonly record: Record = :pending,
   pub readonly best: Best = Best.new(),
+  // The runs of this sitting that couldn't be saved, oldest first.
+  pub readonly unsaved_runs: List<UnsavedRun> = [],
 }
   claim @round.is_up_to_date()
   claim if @phase is :title {
@@ -63,6 +67,8 @@ pub type Game {
   claim every pub method {
     if old @record is not :pending { @record is not :pending or @run is none }
   }
+  // Not even a new game forgets a run that couldn't be saved.
+  claim every pub method except [note_unsaved] { @unsaved_runs == old @unsaved_runs }
 
 spec fn Game.earlier_vases(self) -> Int { 5 * (@night - 1) + @level_index }
 
@@ -177,7 +183,7 @@ pub fn Game.go_on(edit self) {
     :ready | :rewinding | :paused => @phase = :rewinding
     :closing_film(_) => @phase = :score
     :score => @next_vase()
-    :tally => self = Game.new(@seed +% 1, @best)
+    :tally => self = Game { ..Game.new(@seed +% 1, @best), unsaved_runs: @unsaved_runs }
   }
 }
 
@@ -261,4 +267,7 @@ pub fn Game.note_ranked(edit self, best: Best, place: Size?) {
   @record = :ranked(place)
 }
 
-pub fn Game.note_unsaved(edit self, reason: Str) { @record = :unsaved(reason) }
+pub fn Game.note_unsaved(edit self, entry: Entry, reason: Str) {
+  @record = :unsaved
+  @unsaved_runs.push(UnsavedRun { entry, reason })
+}

@@ -401,8 +401,14 @@ test "a run is due to be recorded as its last rewind ends, and not as its last l
     game.tick()
   }
 
-  expect game.is_record_due() and game.unrecorded_run() == Entry { points: 79, vases: 3, seed: 24 }
-  if each(true, false) { game.note_ranked(Best.new(), none) } else { game.note_unsaved("why") }
+  entry = Entry { points: 79, vases: 3, seed: 24 }
+  expect game.is_record_due() and game.unrecorded_run() == entry
+  if each(true, false) {
+    game.note_ranked(Best.new(), none)
+  } else {
+    game.note_unsaved(entry, "why")
+  }
+
   expect not game.is_record_due() and game.unrecorded_run() is none
 }
 

@@ -7,8 +7,8 @@ import screen_io { ScreenIo }
 import system
 import terminal
 import extra/term_ui as ui
-import ./best { Best }
-import ./game { Game }
+import ./best { Best, Entry }
+import ./game { Game, UnsavedRun }
 import ./score_file { ScoreFile }
 import ./view
 
@@ -48,9 +48,27 @@ fn record_run(edit playing: Game, file: ScoreFile) {
   claim if (old playing).record is not :pending { ScoreFile.add never called }
   claim if ScoreFile.add called { playing.record is not :pending }
 
+  // A run is listed as unsaved exactly if its save failed.
+  spec earlier = (old playing).unsaved_runs
+  claim if ScoreFile.add failed {
+    playing.unsaved_runs.size == earlier.size + 1
+      and playing.unsaved_runs[..earlier.size] == earlier
+      and playing.unsaved_runs[earlier.size].entry == (old playing).unrecorded_run()
+  } else {
+    playing.unsaved_runs == earlier
+  }
+
   entry = playing.unrecorded_run() else return
-  (best, place) = as_cleanup(() => file.add(entry)) catch e { return playing.note_unsaved("{e}") }
+  (best, place) = as_cleanup(() => file.add(entry)) catch e {
+    return playing.note_unsaved(entry, "{e}")
+  }
+
   playing.note_ranked(best, place)
+}
+
+fn warning(unsaved: UnsavedRun) -> Text {
+  Entry { points, vases, seed } = unsaved.entry
+  "unbreak: this run wasn't saved (points {points}, vases {vases}, seed {seed}): {unsaved.reason}"
 }
 
 // Plays until the player leaves, and returns the exit status.
@@ -60,10 +78,7 @@ pub fn play(take playing: Game, file: ScoreFile) -> u8 {
   }
 
   record_run(edit playing, file)
-  if playing.record is :unsaved(reason) and playing.phase is not :tally {
-    Log.line("unbreak: this run wasn't saved: {system.unquoted_line(reason)}")
-  }
-
+  for unsaved in playing.unsaved_runs { Log.line(system.unquoted_line(warning(unsaved))) }
   status
 }
 

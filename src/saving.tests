@@ -145,7 +145,8 @@ test "a run that ties the fifth changes nothing, and a better one is marked" wit
   on_machine(() => {
     write_file("scores", five)
     expect Window.open("--scores scores").shows("Best score 900")
-    expect Window.at(:one_vase_in).leave() == 0 and read_file("scores") == five
+    tied = Window.at(:one_vase_in)
+    expect tied.leave() == 0 and read_file("scores") == five and tied.last_words().is_empty()
 
     game = Window.at(:nearly_lost)
     wait(500ms)
@@ -164,7 +165,7 @@ test "a game lists the run of another that was open at the same time" with scena
   })
 }
 
-test "with a damaged file, the last screen says so, or else standard error does" with scenarios {
+test "with a damaged file, standard error says so, and so does the last screen" with scenarios {
   (delay, keys, is_on_last_screen) =
     each((0s, "", false), (500ms, "\r", false), (500ms, "\r\r", true))
   on_machine(() => {
@@ -175,8 +176,8 @@ test "with a damaged file, the last screen says so, or else standard error does"
     game.press(keys)
     expect game.shows("This run wasn't saved.") == is_on_last_screen
     expect game.leave() == 0 and read_file("scores") == "hello"
-    message = "unbreak: this run wasn't saved: the scores file is damaged"
-    expect game.process.terminal_output().contains(message) != is_on_last_screen
+    (points, vases) = if delay == 0s { (58, 2) } else { (79, 3) }
+    expect game.last_words() == [warning(points, vases, 24, damaged)]
   })
 }
 
@@ -280,7 +281,8 @@ test "a folder that --scores names is called a folder, and left empty" with scen
   on_machine(() => {
     main_host().run_function(() => io.make_folders("scores"))
     game = Window.at(:one_vase_in)
-    expect game.leave() == 0 and game.process.terminal_output().contains("it's a folder")
+    expect game.leave() == 0
+      and game.last_words() == [warning(33, 1, 24, `"scores": it's a folder`)]
     expect main_host().run_function(() => io.list_names("scores")).is_empty()
   })
 }

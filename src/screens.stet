@@ -143,7 +143,7 @@ fn tally_card(playing: Game) -> Text {
 
 fn last_card(playing: Game, run: Run) -> Text {
   verdict = if run.is_won() { "You won! Who's a good cat?" } else { "You lost. No lives are left." }
-  warning = if playing.record is :unsaved(_) { " This run wasn't saved." } else { "" }
+  warning = if playing.record is :unsaved { " This run wasn't saved." } else { "" }
   var card = "{verdict}\nYou made {run.points()} points.{warning}"
   if not playing.best.entries.is_empty() { card.add("\nBest  Points  Vases        Seed") }
   for place, entry in playing.best.entries {

@@ -1,5 +1,5 @@
 // A Session runs the view with no terminal.
-import ./best { Best }
+import ./best { Best, Entry }
 import ./level { LevelIndex }
 import ./player
 import ./room
@@ -387,7 +387,7 @@ test "the last screen lists the five below the vases, and marks this run but not
 
 test "a run that wasn't saved isn't listed, and doesn't become the best score" {
   var screen = Screen.of(lost_run())
-  screen.playing.note_unsaved("the disk is full")
+  screen.playing.note_unsaved(Entry { points: 79, vases: 3, seed: 24 }, "the disk is full")
   screen.press("\r\r")
   expect screen.text().contains("You made 79 points. This run wasn't saved.")
   expect not screen.text().contains("Best")
