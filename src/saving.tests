@@ -1,6 +1,7 @@
 // These tests run games as processes on a simulated machine, where they share a disk.
 import file_details
 import io
+import unix
 import extra/tui
 import server/scenarios { HostProcess, main_host, read_file, start_command, wait, write_file }
 import ./game { Game }
@@ -390,5 +391,61 @@ test "wherever and however I leave, there's one line just if my run couldn't be 
     if key.is_empty() { game.process.signal(:term) }
     expect game.leave(key) == status and read_file("scores") == after
     expect game.last_words() == if before == "hello" { [warning(79, 3, 24, damaged)] } else { [] }
+  })
+}
+
+// Takes the turn to save, as another game would, until the result is dropped.
+fn take_turn() -> io.File {
+  main_host().run_function(() => {
+    hidden = io.open_to_write(".scores.01986b0b27400fb2.saving~")  // This is what io.update locks.
+    expect Disk.lock(hidden.handle, 1 << 62, 2, :exclusive) is :done
+    hidden
+  })
+}
+
+type Request = key(Text) | signal(unix.SignalKind) | close
+
+fn Request.status(self) -> Int {
+  match self {
+    :key(key) => if key == "q" { 0 } else { 130 }
+    :signal(signal) => signal.exit_code()
+    :close => 129
+  }
+}
+
+fn Window.ask(self, request: Request) {
+  if @process.exit_code() is not none { return }
+  match request {
+    :key(key) => @process.type_text(key)
+    :signal(signal) => @process.signal(signal)
+    :close => {
+      @process.close_input()
+      @process.signal(:hup)
+    }
+  }
+}
+
+const busy = `"scores": it's busy`
+
+test "asking again doesn't cut short a save that's waiting for its turn" with scenarios {
+  (first, second) = each<(Request, Request)>(
+    (:key("q"), :key("\x03")),
+    (:key("\x03"), :key("\x03")),
+    (:key("q"), :signal(:term)),
+    (:key("q"), :close),
+  )
+  is_in_time = each(true, false)
+  on_machine(() => {
+    game = Window.at(:one_vase_in)
+    turn = take_turn()
+    game.ask(first)
+    wait(300ms)
+    game.ask(second)
+    wait(if is_in_time { 1s } else { 3700ms })
+    _ = take turn
+    expect game.process.wait_for_exit(1s) is some(status)
+      and [first.status(), second.status()].has(status)
+    expect read_file("scores") == if is_in_time { "33 1 24\n" } else { none }
+    expect game.last_words() == if is_in_time { [] } else { [warning(33, 1, 24, busy)] }
   })
 }
