@@ -449,3 +449,58 @@ test "asking again doesn't cut short a save that's waiting for its turn" with sc
     expect game.last_words() == if is_in_time { [] } else { [warning(33, 1, 24, busy)] }
   })
 }
+
+const requests: List<Request> = [
+  :key("q"),
+  :key("\x03"),
+  :close,
+  :signal(:term),
+  :signal(:int),
+  :signal(:hup),
+  :signal(:quit),
+]
+
+// Makes one request, and then repeats another until the game has ended. If another game has its
+// turn, it gives that up after `busy_for`.
+fn Window.pester(self, first: Request, second: Request, take turn: io.File?, busy_for: Duration) {
+  gap = 250ms
+  @ask(first)
+  for count in 1..=24 {
+    wait(gap)
+    if gap * count >= busy_for { turn = none }
+    @ask(second)
+  }
+}
+
+test "however often I ask to leave, my run is recorded once or I'm told" with scenarios {
+  set_time_limit(120s)
+  (first, second) = (each(requests), each(requests))
+
+  // The second of these is already saving when it's first asked.
+  (start, points, vases) = each<(HeadStart, Int, Int)>((:one_vase_in, 33, 1), (:nearly_lost, 79, 3))
+  busy_for = each(1s, 4s)
+  on_machine(() => {
+    turn = take_turn()
+    game = Window.at(start)
+    wait(500ms)
+    game.pester(first, second, turn, busy_for)
+    expect game.process.exit_code() is some(status)
+      and [first.status(), second.status()].has(status)
+    if busy_for < 3s {
+      expect read_file("scores") == "{points} {vases} 24\n" and game.last_words().is_empty()
+    } else {
+      expect read_file("scores") is none and game.last_words() == [warning(points, vases, 24, busy)]
+    }
+  })
+}
+
+test "any signal that's commonly used to end a program records the run" with scenarios {
+  signal =
+    each<unix.SignalKind>(:term, :int, :hup, :quit, :usr1, :usr2, :alrm, :vtalrm, :prof, :xcpu)
+  on_machine(() => {
+    game = Window.at(:one_vase_in)
+    game.process.signal(signal)
+    expect game.process.wait_for_exit(1s) == signal.exit_code()
+      and read_file("scores") == "33 1 24\n"
+  })
+}
