@@ -7,3 +7,6 @@ limits src/main.stet
   may edit $--scores, $HOME/.local/share/unbreak/scores, $LOCALAPPDATA/unbreak/scores, $XDG_DATA_HOME/unbreak/scores
   may read $HOME/.local/share/unbreak, $LOCALAPPDATA/unbreak, $XDG_DATA_HOME/unbreak
   only src/score_file may use files
+
+limits test/asking_twice.stet
+  only test/asking_twice may use files

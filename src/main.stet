@@ -10,6 +10,7 @@ import extra/term_ui as ui
 import ./best { Best, Entry }
 import ./game { Game, UnsavedRun }
 import ./score_file { ScoreFile }
+import ./stopping
 import ./view
 
 // Unbreak the Vase: bat the shards together while time runs backward.
@@ -23,23 +24,38 @@ Options is cli.Cli { scores as "--scores FILE" }
 // How long the program has to finish after a signal such as SIGTERM.
 const time_to_stop = 5s
 
-// Takes over the terminal, runs the view until it ends, and then puts the terminal back.
-fn run_on_screen(edit playing: Game, file: ScoreFile) -> ui.Ending {
-  (ending, received) = terminal.full_screen(time_to_stop, screen => with ScreenIo = screen.io() {
-    has_color = ScreenIo.palette() is not :plain | :no_color
-    ui.run_with_hand_over(
-      edit playing,
-      ui.Options { uses_mouse: false },
-      (edit draft, edit provider) => with ui.View = edit provider {
-        view.show(edit draft, has_color)
-      },
-      on_hand_over: (edit current) => record_run(edit current, file),
-    )
-  })
+// While the screen is up, lines for the same terminal are held back, and only 4 KB of them are
+// kept. This leaves room for the runtime's own.
+const max_held_bytes = 3000
+
+// Takes over the terminal, runs the view until it ends, records the run, and then puts the terminal
+// back. It leaves in `warnings` those that it couldn't give.
+fn run_on_screen(edit playing: Game, file: ScoreFile, edit warnings: List<Text>) -> ui.Ending {
+  (ending, received) = terminal.full_screen(time_to_stop, screen => stopping.until_signal(() => {
+    ending = with ScreenIo = screen.io() { run_view(edit playing, file) }
+
+    // This can't wait until the screen has been given back, when a signal would end the program.
+    stopping.hold_off(() => record_run(edit playing, file))
+    warnings = playing.unsaved_runs.map(warning)
+    if can_warn_on_screen(warnings) { warn(replace(edit warnings, [])) }
+    ending
+  }))
 
   // If a signal stopped the program, it exits by that signal once main has returned.
   if received is some(signal) { Signals.exit_with_signal(signal) }
   ending
+}
+
+fn run_view(edit playing: Game, file: ScoreFile) -> ui.Ending {
+  has_color = ScreenIo.palette() is not :plain | :no_color
+  ui.run_with_hand_over(
+    edit playing,
+    ui.Options { uses_mouse: false },
+    (edit draft, edit provider) => with ui.View = edit provider {
+      view.show(edit draft, has_color)
+    },
+    on_hand_over: (edit current) => record_run(edit current, file),
+  )
 }
 
 // A save that fails isn't tried again, since it may have failed after the file was replaced.
@@ -71,14 +87,22 @@ fn warning(unsaved: UnsavedRun) -> Text {
   "unbreak: this run wasn't saved (points {points}, vases {vases}, seed {seed}): {unsaved.reason}"
 }
 
+fn can_warn_on_screen(warnings: [Text]) -> Bool {
+  not Terminal.is_terminal(:error) or warnings.sum(line => line.size + 1) <= max_held_bytes
+}
+
+fn warn(warnings: [Text]) {
+  for line in warnings { Log.line(system.unquoted_line(line)) }
+}
+
 // Plays until the player leaves, and returns the exit status.
 pub fn play(take playing: Game, file: ScoreFile) -> u8 {
-  status = exit_status(run_on_screen(edit playing, file)) catch e {
+  var warnings = List<Text>()
+  status = exit_status(run_on_screen(edit playing, file, edit warnings)) catch e {
     io.report(1, "unbreak: can't use the terminal: {e}")
   }
 
-  record_run(edit playing, file)
-  for unsaved in playing.unsaved_runs { Log.line(system.unquoted_line(warning(unsaved))) }
+  warn(warnings)
   status
 }
 

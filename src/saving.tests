@@ -4,12 +4,19 @@ import io
 import unix
 import extra/tui
 import server/scenarios { HostProcess, main_host, read_file, start_command, wait, write_file }
+import ./best { Entry }
 import ./game { Game }
 import ./main
 import ./player
 
 // Drawing a whole run is slow, so the machine has programs that start partway through one.
-type HeadStart = one_vase_in | two_vases_in | nearly_lost | clean_paws | last_vase_holed
+type HeadStart =
+  | one_vase_in
+  | two_vases_in
+  | nearly_lost
+  | clean_paws
+  | last_vase_holed
+  | long_sitting
 
 fn HeadStart.game(self) -> Game {
   var playing = player.nine_lives(if self is :clean_paws { 3 } else { 24 })
@@ -35,6 +42,9 @@ fn HeadStart.game(self) -> Game {
       for _ in 0..24 { player.mend(edit playing) }
       player.start_rewind(edit playing)
       while playing.round.time() > -0.5 { playing.tick() }
+    }
+    :long_sitting => for seed in 0..u32(100) {
+      playing.note_unsaved(Entry { points: 79, vases: 3, seed }, damaged)
     }
   }
 
@@ -76,11 +86,11 @@ fn Window.leave(self, key: Str = "q") -> Int? {
   @process.wait_for_exit(10s)
 }
 
-// Returns the lines that were printed once the game had given the screen back.
+// Returns the lines that the game has logged. Unlike a real terminal, a scene's gets each at once,
+// even while the screen is up.
 fn Window.last_words(self) -> List<Text> {
-  after =
-    @process.terminal_output().split_text("\x1b[?1049l").last() else panic("a split has a part")
-  after.lines().map(line => "{line}")
+  logged = @process.terminal_output().split_text("unbreak: ").list()
+  logged[1..].map(rest => "unbreak: {rest.lines()[0]}")
 }
 
 fn warning(points: Int, vases: Int, seed: Int, reason: Str) -> Text {
@@ -501,6 +511,29 @@ test "any signal that's commonly used to end a program records the run" with sce
     game = Window.at(:one_vase_in)
     game.process.signal(signal)
     expect game.process.wait_for_exit(1s) == signal.exit_code()
+      and read_file("scores") == "33 1 24\n"
+  })
+}
+
+test "every warning reaches the terminal, however many there are" with scenarios {
+  on_machine(() => {
+    game = Window.at(:long_sitting)
+    expect game.leave() == 0
+    expect game.last_words() == List.filled_by(100, seed => warning(79, 3, seed, damaged))
+
+    // That's more than would be held back for it, so they have to follow the screen.
+    expect not game.process.terminal_output().cut_text("\x1b[?1049l").0.contains("unbreak: ")
+  })
+}
+
+test "on a slow disk, a signal after q doesn't cut the save short" with scenarios {
+  signal = each<unix.SignalKind>(:term, :int, :hup, :quit)
+  on_machine(() => {
+    game = Window.at(:one_vase_in)
+    scenarios.set_disk_fault(:slow(8s))
+    game.press("q")
+    game.ask(:signal(signal))
+    expect game.process.wait_for_exit(1m) == signal.exit_code()
       and read_file("scores") == "33 1 24\n"
   })
 }

@@ -10,6 +10,7 @@ pub fn Window.open(command: exec.Command) -> Window {
   options = exec.Start {
     input: :terminal,
     output: :terminal,
+    error: :terminal,
     rows: 24,
     columns: 80,
     input_permit: exec.any_input(),
@@ -38,10 +39,17 @@ pub fn Window.wait_for(edit self, text: Str) {
   }
 }
 
+pub fn Window.read_to_end(edit self) {
+  while @next_output() is some(output) { _ = @screen.push(output) }
+}
+
+pub fn Window.wait_for_end(take self) -> exec.StopResult { exec.wait_for_end(@child) }
+
 pub fn Window.quit(take self) {
-  @press("q")
+  var game = take self
+  game.press("q")
 
   // Read to the end, since it can't end while the terminal's buffer is full.
-  while @next_output() is not none {}
-  if not exec.wait_for_end(@child) is :exited(0) { panic("it didn't end cleanly") }
+  game.read_to_end()
+  if not game.wait_for_end() is :exited(0) { panic("it didn't end cleanly") }
 }
