@@ -1,6 +1,7 @@
 // These tests run games as processes on a simulated machine, where they share a disk.
 import file_details
 import io
+import tasks
 import unix
 import extra/tui
 import server/scenarios { HostProcess, main_host, read_file, start_command, wait, write_file }
@@ -12,6 +13,8 @@ import ./player
 // Drawing a whole run is slow, so the machine has programs that start partway through one.
 type HeadStart =
   | one_vase_in
+  | retrying_first
+  | retrying_second
   | two_vases_in
   | nearly_lost
   | clean_paws
@@ -28,6 +31,13 @@ fn HeadStart.game(self) -> Game {
     :two_vases_in => {
       for _ in 0..2 { player.sit_through(edit playing) }
       playing.go_on()
+    }
+    :retrying_first | :retrying_second => {
+      if self is :retrying_second { player.sit_through(edit playing) }
+      player.sit_through(edit playing)
+      playing.go_on()
+      playing.retry()
+      player.start_rewind(edit playing)
     }
     :nearly_lost => {
       for _ in 0..2 { player.sit_through(edit playing) }
@@ -51,9 +61,34 @@ fn HeadStart.game(self) -> Game {
   playing
 }
 
+// With an argument, its terminal hangs just after the first screen.
 fn play_from(name: Str) -> u8 {
   start = HeadStart.from_name(name) else panic("there's no program {name}")
-  main.play(start.game(), :named("scores"))
+  hangs_at = Clock.monotonic() + if Env.args().is_empty() { forever } else { 100ms }
+  with Stdout = Hanging { hangs_at } { main.play(start.game(), :named("scores")) }
+}
+
+// A terminal that stops taking output for good.
+type Hanging { hangs_at: MonotonicTime }
+
+Hanging is Stdout {
+  forward flush
+
+  // This would block the whole program, so that it could do nothing more.
+  fn write(self, data: [u8]) {
+    if Clock.monotonic() >= @hangs_at { tasks.quit(99) }
+    Stdout.write(data)
+  }
+
+  fn write_unbuffered(self, data: [u8], more_ms: Int) -> Stdout.write_unbuffered {
+    if Clock.monotonic() < @hangs_at or data.size < 2 {
+      return Stdout.write_unbuffered(data, more_ms)
+    }
+
+    _ = tasks.sleep(forever)
+    _ = tasks.uncanceled(forever, () => tasks.sleep(Duration.from_ms(more_ms)))
+    :torn(1)
+  }
 }
 
 fn on_machine(setting: Str = "HOME=/home/cat", story: fn()) {
@@ -69,6 +104,8 @@ fn Window.open(arguments: Str, program: Str = "main") -> Window {
 }
 
 fn Window.at(start: HeadStart) -> Window { Window.open("", start.name) }
+
+fn Window.hung_at(start: HeadStart) -> Window { Window.open("hang", start.name) }
 
 fn Window.shows(self, text: Str) -> Bool {
   var screen = tui.Pane.new(80, 24, 0)
@@ -535,5 +572,21 @@ test "on a slow disk, a signal after q doesn't cut the save short" with scenario
     game.ask(:signal(signal))
     expect game.process.wait_for_exit(1m) == signal.exit_code()
       and read_file("scores") == "33 1 24\n"
+  })
+}
+
+test "a signal records the run as it stands, though the terminal has hung" with scenarios {
+  set_time_limit(120s)
+  signal = each<unix.SignalKind>(:term, :hup, :int, :quit)
+  (start, saved) = each<(HeadStart, Text?)>(
+    (:clean_paws, "200 1 3\n"),
+    (:retrying_second, "33 1 24\n"),
+    (:retrying_first, none),
+  )
+  on_machine(() => {
+    game = Window.hung_at(start)
+    wait(15s)
+    game.process.signal(signal)
+    expect game.process.wait_for_exit(5s) == signal.exit_code() and read_file("scores") == saved
   })
 }
