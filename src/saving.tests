@@ -590,3 +590,36 @@ test "a signal records the run as it stands, though the terminal has hung" with 
     expect game.process.wait_for_exit(5s) == signal.exit_code() and read_file("scores") == saved
   })
 }
+
+test "whatever the game was doing as the terminal hung, a signal saves the run or tells me"
+    with scenarios {
+  set_time_limit(120s)
+
+  // The second of these ends after the hang.
+  (start, points, vases) = each<(HeadStart, Int, Int)>((:one_vase_in, 33, 1), (:nearly_lost, 79, 3))
+
+  // Each of these makes it write in a different way, apart from the first.
+  before = each<Request>(
+    :key(""),
+    :key("\r"),
+    :key("q"),
+    :key("\x03"),
+    :key("\x1a"),
+    :signal(:winch),
+    :signal(:cont),
+  )
+  signal = each<unix.SignalKind>(:term, :int, :usr1)
+  is_busy = each(false, true)
+  on_machine(() => {
+    turn = if is_busy { some(take_turn()) } else { none }
+    game = Window.hung_at(start)
+    wait(1s)
+    game.ask(before)
+    wait(1s)
+    game.process.signal(signal)
+    expect game.process.wait_for_exit(4900ms) == signal.exit_code()
+    expect read_file("scores") == if is_busy { none } else { "{points} {vases} 24\n" }
+    expect game.last_words() == if is_busy { [warning(points, vases, 24, busy)] } else { [] }
+    _ = take turn
+  })
+}
