@@ -5,10 +5,12 @@ import cli
 import io
 import screen_io { ScreenIo }
 import system
+import tasks
 import terminal
 import extra/term_ui as ui
 import ./best { Best, Entry }
 import ./game { Game, UnsavedRun }
+import ./outlet { Backlog, Outlet }
 import ./score_file { ScoreFile }
 import ./stopping
 import ./view
@@ -24,6 +26,9 @@ Options is cli.Cli { scores as "--scores FILE" }
 // How long the program has to finish after a signal such as SIGTERM.
 const time_to_stop = 5s
 
+// With a save's wait for its turn, this has to fit in time_to_stop.
+const time_for_terminal = 1500ms
+
 // While the screen is up, lines for the same terminal are held back, and only 4 KB of them are
 // kept. This leaves room for the runtime's own.
 const max_held_bytes = 3000
@@ -32,18 +37,30 @@ const max_held_bytes = 3000
 // back. It leaves in `warnings` those that it couldn't give.
 fn run_on_screen(edit playing: Game, file: ScoreFile, edit warnings: List<Text>) -> ui.Ending {
   (ending, received) = terminal.full_screen(time_to_stop, screen => stopping.until_signal(() => {
-    ending = with ScreenIo = screen.io() { run_view(edit playing, file) }
+    with Backlog = outlet.Unsent.new() {
+      ending = with ScreenIo = screen.io(), ScreenIo = Outlet { screen } {
+        run_view(edit playing, file)
+      }
 
-    // This can't wait until the screen has been given back, when a signal would end the program.
-    stopping.hold_off(() => record_run(edit playing, file))
-    warnings = playing.unsaved_runs.map(warning)
-    if can_warn_on_screen(warnings) { warn(replace(edit warnings, [])) }
-    ending
+      // This can't wait until the screen has been given back, when a signal would end the program.
+      was_signaled = stopping.hold_off(() => record_run(edit playing, file))
+      warnings = playing.unsaved_runs.map(warning)
+      if can_warn_on_screen(warnings) { warn(replace(edit warnings, [])) }
+      finish_drawing(was_signaled)
+      ending
+    }
   }))
 
   // If a signal stopped the program, it exits by that signal once main has returned.
   if received is some(signal) { Signals.exit_with_signal(signal) }
   ending
+}
+
+// Waits for the terminal, though not for long after a signal. If it has hung, the program ends here
+// by that signal, since full_screen would block as it gave the screen back.
+fn finish_drawing(was_signaled: Bool) {
+  if not was_signaled and outlet.flush() { return }
+  if not tasks.uncanceled(time_for_terminal, outlet.flush) { tasks.quit(exit_status(:interrupted)) }
 }
 
 fn run_view(edit playing: Game, file: ScoreFile) -> ui.Ending {

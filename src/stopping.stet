@@ -14,14 +14,17 @@ pub fn until_signal<R: Owned>(work: fn() -> R) -> R {
   sockets.ignore_signals([:int], () => {
     sockets.receive_signals(stop_requests + other_signals, signals => {
       tasks.cancel_when(work, () => {
-        if signals.next() is some(signal) { Signals.exit_with_signal(signal) }
+        // full_screen may cancel this wait for the very signal that it's waiting for.
+        received = signals.next() else as_cleanup(() => signals.next(wait: 0s))
+        if received is some(signal) { Signals.exit_with_signal(signal) }
       })
     })
   })
 }
 
-// Puts off any new request to stop until `work` is done, however long that takes.
-pub fn hold_off(work: fn()) {
+// Puts off any new request to stop until `work` is done, however long that takes. Returns whether
+// one came.
+pub fn hold_off(work: fn()) -> Bool {
   received = sockets.ignore_signals(stop_requests, () => {
     sockets.receive_signals(stop_requests, signals => {
       work()
@@ -30,4 +33,5 @@ pub fn hold_off(work: fn()) {
   })
 
   if received is some(signal) { Signals.exit_with_signal(signal) }
+  received is not none
 }

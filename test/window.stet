@@ -1,6 +1,7 @@
 // Runs the built program on a terminal of its own, for the scripts beside this file.
 import exec
 import tasks
+import unix
 import extra/tui
 
 // `screen` is a terminal emulator, which plays the program's output.
@@ -43,13 +44,18 @@ pub fn Window.read_to_end(edit self) {
   while @next_output() is some(output) { _ = @screen.push(output) }
 }
 
-pub fn Window.wait_for_end(take self) -> exec.StopResult { exec.wait_for_end(@child) }
+pub fn Window.signal(self, signal: unix.SignalKind) {
+  if Exec.signal(@child, signal, false) is not :done { panic("it can't be sent {signal}") }
+}
 
-pub fn Window.quit(take self) {
-  var game = take self
-  game.press("q")
+pub fn Window.wait_for_end(self) -> exec.StopResult {
+  tasks.limit_waits(10s, () => exec.wait_for_end(@child))
+}
+
+pub fn Window.quit(edit self) {
+  @press("q")
 
   // Read to the end, since it can't end while the terminal's buffer is full.
-  game.read_to_end()
-  if not game.wait_for_end() is :exited(0) { panic("it didn't end cleanly") }
+  @read_to_end()
+  if not @wait_for_end() is :exited(0) { panic("it didn't end cleanly") }
 }
