@@ -23,6 +23,10 @@ None.
 11. In a run, a retry costs exactly one life, and never the last.
 12. In a run's closing film and on its score card, r is offered exactly when it works.
 13. The last screen shows each vase as its latest try left it.
+14. A run that I leave with a vase finished is recorded once, or I'm told that it wasn't saved, however
+    often I ask to leave. README.md names the ways of stopping that can't be made safe.
+15. The reason that I'm given is true.
+16. A file that's damaged, or can't be written, is left untouched.
 
 ## Other rules
 - When a break is missed, the piece that's further off course is lost, with all that had joined it.
@@ -81,11 +85,19 @@ None.
   last screen, so that the file has the latest try.
 - A run is also recorded on leaving with at least one vase finished, by q, Ctrl-C, a signal such as SIGTERM
   or a closed terminal. A save that fails isn't tried again.
+- The screen stays up until that save is over. After q or Ctrl-C, a SIGTERM, SIGINT, SIGHUP or SIGQUIT
+  waits for it, however slow the disk is. The exit status may be that of either request.
+- After a signal and the save, a terminal gets a second and a half to take what's left of the output. The
+  game then ends by that signal anyway. After q alone, it waits for the terminal.
+- A SIGINT that's sent to a game stopped by Ctrl-Z takes effect once it's back in the foreground.
+- The signals that README.md lists end the game even if it was started with them ignored, apart from SIGHUP.
 - The best five are kept, most points first, and in a tie the earlier stays ahead. They're read when the
   game starts, and again when a run is recorded.
 - A file is damaged unless it has at most five runs, most points first, each with up to 15000 points, 1 to
   25 vases and a seed that `--seed` takes. Blank lines and extra spaces are let through.
-- A file that's damaged, or can't be read or written, is left untouched. The last screen says that the
-  run wasn't saved, or standard error does if that screen wasn't reached. The exit status is as usual.
+- There's no warning at the start about a file that can't be used. The last screen says that the run wasn't
+  saved, and so does standard error at the end. The exit status is as usual. A run that only missed the
+  best five gets no warning.
+- A link to a missing file makes that file, but not its folder.
 - A save waits up to three seconds for another game's, and then fails. It makes the usual folder if that's
   missing, but not the folder of a file that `--scores` names.

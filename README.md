@@ -6,10 +6,11 @@ that you missed. There are five vases, in three to eight shards.
 
     stet build
     tmp/main
-    tmp/main --seed 3         # the same accidents every time
+    tmp/main --seed 3         # start with the same accidents every time
     tmp/main --scores FILE    # keep the best runs of Nine Lives there
 
-It needs a terminal of at least 80 by 24, and looks best in true color.
+It needs a terminal of at least 80 by 24, and looks best in true color. A new game from the last screen
+goes on to the next seed, even with `--seed`.
 
 ## Playing
 | Key | What it does |
@@ -50,8 +51,22 @@ need quick hands.
   a line of points, vases finished and seed, such as `79 3 24`.
 
 Without `--scores`, the file is `~/.local/share/unbreak/scores`. If XDG_DATA_HOME is set, or else
-Windows' LOCALAPPDATA, it's `unbreak/scores` in that folder. A file that's damaged, or can't be read or
-written, is left alone, and you're told that the run wasn't saved. The ordinary game saves nothing.
+Windows' LOCALAPPDATA, it's `unbreak/scores` in that folder. It may be a link to a file anywhere else, and
+stays a link. The ordinary game saves nothing.
+
+A file that's damaged, or can't be read or written, is left alone. When the game ends, standard error has
+a line for each run that couldn't be saved, oldest first, so that you can keep it by hand:
+
+    unbreak: this run wasn't saved (points 79, vases 3, seed 24): the scores file is damaged
+
+It's safe to leave by q, Ctrl-C or closing the terminal, and to ask more than once. So is SIGTERM, SIGINT,
+SIGHUP, SIGQUIT, SIGUSR1, SIGUSR2, SIGALRM, SIGVTALRM, SIGPROF or SIGXCPU, even if the terminal has hung.
+These can still lose a run that isn't yet recorded, or the line about one that couldn't be:
+- SIGKILL, any other signal that ends a program (such as SIGABRT, SIGPWR or a real-time one), a crash or
+  a power cut.
+- A disk so slow that the save isn't done five seconds after a signal or the terminal's closing. But
+  once you've left by q or Ctrl-C, a closed terminal and the first four of those signals wait for the save.
+- If standard error is a terminal that has closed or hung, the line can't be shown. `2>>FILE` keeps it.
 
 ## What's proved
 Of the vase, in src/repair.stet, which is the only code that can move a cell between pieces:
@@ -89,7 +104,8 @@ Of a run of Nine Lives, in src/game.stet, src/run.stet, src/best.stet and src/ma
 - Once a run has ended and no retry is left, nothing changes its lives or points.
 - The best runs are five at most, with the most points first. A new one goes behind all that have as
   many, and an old one leaves only if it was fifth and the new one beats it.
-- The step that records a run never tries to save it a second time.
+- The step that records a run never tries to save it a second time. It adds that run to the end of the
+  list of unsaved ones exactly if the save failed, and no move in the game changes that list.
 
 The proofs stop short of these jobs, which are only tested:
 - **The percent** of a vase with holes. It's only proved not to be 100.
@@ -100,7 +116,8 @@ The proofs stop short of these jobs, which are only tested:
   or share a side.
 - **Patting:** the rest of the paw's reach, which of several pieces a pat picks, and that it can knock
   one off its course.
-- **Saving:** that a run is saved at all, when it is, and what reaches the file.
+- **Saving:** that a run is saved at all, when it is, what reaches the file, and that the list of unsaved
+  runs is printed, with true reasons.
 - **The keys, and all that's drawn,** including the last screen and when r is offered.
 
 ## What's only tested
@@ -123,7 +140,11 @@ The proofs stop short of these jobs, which are only tested:
 - **Runs.** Lives, points and the last screen's vases match a plain account in generated runs, with
   retries. That a run starts with nine lives, its nights, how it ends and its screens are only tested.
 - **The scores file.** Its lines read back as they were written. On a simulated disk, no run is lost or
-  doubled when two games leave together, one is killed, the power fails or the disk is full.
+  doubled when two games leave together, one is killed, the power fails or the disk is full. Links are
+  followed from each usual place, and a folder, a pipe or the like is left alone and named truly.
+- **Leaving.** On a simulated machine, with each pair of q, Ctrl-C, a closed terminal and the four usual
+  signals, a run is saved once or has one warning. So it does after a signal on a hung terminal. Scripts
+  try a second Ctrl-C and a hung terminal in the built program.
 - The cracks, the flights, the cat's moves and the keys.
 
 ## What's checked at run time
