@@ -174,7 +174,8 @@ fn Round.tick_watching(edit self) {
     if @repair.is_loose(a) and @repair.is_loose(b) { expect not @are_seen_to_meet(a, b, @repair) }
     if before.repair.fates[broken] is not :broken or @repair.fates[broken] is :broken { continue }
 
-    // In a hurry, a tick covers several instants. Rule 5 joins those that are level at the last.
+    // In a hurry, a tick covers several instants. Two pieces that need the same pats at their
+    // moment count as having met, since they're sliding to the same place.
     moment = broken * @level.beat_ticks
     var have_met = @clock <= moment and @drift(a) == @drift(b)
     for clock in max(@clock, moment)..before.clock {
