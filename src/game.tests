@@ -77,18 +77,18 @@ test "the tally has each vase as it was left, and a new game follows it" {
   expect game == Game.new(8)
 }
 
-// Lets a few ticks go by first, since nobody starts two tries at just the same instant.
+// Has the player with a person's limits make one try, which it starts `late_ticks` into the rewind.
 fn percent_by_hand(
   index: LevelIndex,
   seed: u32,
   late_ticks: Size = 0,
   night: Night = 1,
-  is_retry: Bool = false,
+  is_careful: Bool = false,
 ) -> Int {
   round = new_round(seed, index, night)
   var game = Game { seed, phase: :rewinding, level_index: index, round }
   for _ in 0..late_ticks { game.tick() }
-  var person = Human.new(game.round.level.vase, is_retry)
+  var person = Human.new(game.round.level.vase, is_careful)
   while game.phase is :rewinding {
     if person.next_move(() => screens.draw(game, 1)) is some(move) { game.play(move) }
     game.tick()
@@ -97,16 +97,15 @@ fn percent_by_hand(
   game.round.repair.percent_saved()
 }
 
-test "a person who goes by the screen makes each of these vases whole at the first try" {
-  expect percent_by_hand(each(0..5), u32(each(0..8))) == 100
+// A retry isn't a replay. Nobody starts two tries at just the same instant, and a person who has
+// missed once takes more care.
+fn can_mend_with_one_retry(index: LevelIndex, seed: u32, night: Night) -> Bool {
+  percent_by_hand(index, seed, night: night) == 100
+    or percent_by_hand(index, seed, late_ticks: 2, night: night, is_careful: true) == 100
 }
 
-test "a person who goes by the screen can make any vase whole, with one retry at most" (
-  index: LevelIndex,
-  seed: u32,
-) {
-  set_time_limit(120s)
-  expect percent_by_hand(index, seed) == 100 or percent_by_hand(index, seed, late_ticks: 2) == 100
+test "a person who goes by the screen makes each of these vases whole at the first try" {
+  expect percent_by_hand(each(0..5), u32(each(0..8))) == 100
 }
 
 test "a person can mend the accidents that take a leap, or leave no time to cross the room" {
@@ -120,28 +119,27 @@ test "a person can mend the accidents in which a pat easily hits the wrong piece
   expect percent_by_hand(3, u32(seed), late_ticks) == 100
 }
 
-fn can_mend_on_night_two(index: LevelIndex, seed: u32) -> Bool {
-  percent_by_hand(index, seed, night: 2) == 100
-    or percent_by_hand(index, seed, late_ticks: 2, night: 2, is_retry: true) == 100
-}
-
-test "on night 2, a person can still make any vase whole, with one retry at most" (
+test "on nights 1 and 2, a person can make any vase whole, with one retry at most" (
   index: LevelIndex,
   seed: u32,
 ) {
   set_time_limit(120s)
-  expect can_mend_on_night_two(index, seed)
+  for night in 1..=2 { expect can_mend_with_one_retry(index, seed, night) }
+}
+
+test "on night 1, a person can mend an accident that takes a careful retry" {
+  expect can_mend_with_one_retry(3, 300_170, night: 1)
 }
 
 test "on night 2, a person can mend the accidents that nudges of three pats would make too hard" {
   (index, seed) = each((3, 18424), (4, 1352), (4, 3378), (4, 3920))
-  expect can_mend_on_night_two(index, u32(seed))
+  expect can_mend_with_one_retry(index, u32(seed), night: 2)
 }
 
 test "on night 2, a person can mend the accidents that take a well-timed leap" {
   (index, seed) =
     each((2, 955), (2, 1290), (2, 1444), (2, 2059), (3, 278), (3, 376), (3, 19097), (4, 9890))
-  expect can_mend_on_night_two(index, u32(seed))
+  expect can_mend_with_one_retry(index, u32(seed), night: 2)
 }
 
 test "on any night, quick hands can make a vase whole, and nothing joins by itself" (

@@ -35,9 +35,9 @@ pub type Human {
   belief: Belief,
 }
 
-// On a retry, it doesn't make the same mistakes again, but takes more care over its leaps.
-pub fn Human.new(design: Vase, is_retry: Bool = false) -> Human {
-  Human { design, belief: Belief { is_careful: is_retry } }
+// A careful player times its leaps better, as a person would in a retry.
+pub fn Human.new(design: Vase, is_careful: Bool = false) -> Human {
+  Human { design, belief: Belief { is_careful } }
 }
 
 // Call this once before each tick. It only asks for the screen when it's going to look.
