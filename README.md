@@ -133,7 +133,7 @@ The proofs stop short of these jobs, which are only tested:
   first card covers none of these.
 - **Pieces with holes.** After any mix of joins and misses, a new piece starts where its cells were,
   and the cat can reach it by a wall.
-- **A human pace.** The player in src/human.tests sees only the screen, reacts a quarter of a second
+- **A human pace.** The player in src/helpers/human.tests sees only the screen, reacts a quarter of a second
   late and presses five keys a second. It makes 40 fixed accidents' vases whole at the first try, and
   generated ones with one retry at most, on night 1 or 2. On later nights, a player with no
   delay and a key at every tick makes generated ones whole. Nothing proves that of every accident.

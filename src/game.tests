@@ -1,6 +1,6 @@
 import ./breaks { is_within }
-import ./human { Human }
-import ./player
+import ./helpers/human { Human }
+import ./helpers/player
 import ./screens
 
 fn Game.watch(edit self) {

@@ -1,6 +1,6 @@
 import random
+import ./helpers/player
 import ./level { levels }
-import ./player
 
 fn first_round() -> Round {
   var rng = random.new(1)

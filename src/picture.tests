@@ -1,4 +1,4 @@
-import ./sight { Sight, Spot, Tag }
+import ./helpers/sight { Sight, Spot, Tag }
 
 // A round has eight tags at most. These crowd into any corner, or the middle, and hang over the
 // edge.

@@ -1,8 +1,8 @@
+import ./helpers/player
+import ./helpers/sight { Sight, Tag }
 import ./level { LevelIndex, levels }
-import ./player
 import ./repair { Fate }
 import ./scene
-import ./sight { Sight, Tag }
 
 fn round_of(index: LevelIndex, seed: u32) -> Round {
   var rng = random.new(seed)

@@ -7,8 +7,8 @@ import extra/tui
 import server/scenarios { HostProcess, main_host, read_file, start_command, wait, write_file }
 import ./best { Entry }
 import ./game { Game }
+import ./helpers/player
 import ./main
-import ./player
 
 // Drawing a whole run is slow, so the machine has programs that start partway through one.
 type HeadStart =

@@ -1,7 +1,7 @@
 import random
+import ./helpers/player
+import ./helpers/sight { Sight }
 import ./level { LevelIndex }
-import ./player
-import ./sight { Sight }
 
 test "all through a round, every loose piece's tag can be read" {
   index: LevelIndex = each(0, 4)

@@ -1,9 +1,9 @@
 import ./breaks { Piece, halves, is_within, parent, whole_vase }
 import ./cat { Cat }
+import ./helpers/player
+import ./helpers/sight { Sight, Spot, Tag }
 import ./level { LevelIndex, Night }
-import ./player
 import ./round { Round }
-import ./sight { Sight, Spot, Tag }
 import ./vase { Rgb }
 
 // The steady player mends every break, the slow one some, and the idle one none.

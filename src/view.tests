@@ -1,9 +1,9 @@
 // A Session runs the view with no terminal.
 import ./best { Best, Entry }
+import ./helpers/player
+import ./helpers/sight { Sight }
 import ./level { LevelIndex }
-import ./player
 import ./room
-import ./sight { Sight }
 
 type Screen { session: ui.Session, playing: Game, has_color: Bool = true }
 

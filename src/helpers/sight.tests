@@ -1,11 +1,11 @@
 // Reads a screen of 80 by 24 back from its characters and colors, as a player sees it.
 import vectors { vec2 }
 import extra/tui { Color, Frame, Style }
-import ./cat { Side }
-import ./picture { Picture }
-import ./room { Point }
-import ./shape { Pixel }
-import ./vase { Rgb, Vase }
+import ../cat { Side }
+import ../picture { Picture }
+import ../room { Point }
+import ../shape { Pixel }
+import ../vase { Rgb, Vase }
 
 // The room starts below the heading and the timeline.
 const first_row = 2

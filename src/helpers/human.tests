@@ -1,11 +1,11 @@
 // A player with a person's limits. It's given nothing but the screen, acts on that a quarter of a
 // second late, and presses at most five keys a second. Don't let it look at a Round.
 import extra/tui { Frame }
-import ./cat { Side }
-import ./room
-import ./round { Move }
+import ../cat { Side }
+import ../room
+import ../round { Move }
 import ./sight { Sight, Spot, Tag }
-import ./vase { Vase }
+import ../vase { Vase }
 
 // A tick is 33 ms.
 const ticks_per_key = 6

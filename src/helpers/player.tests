@@ -1,10 +1,10 @@
 // A cheap way for a test to get through a round. It looks inside the Round and reacts at once, so
 // it doesn't show what a person can do. human.tests has a player that does.
 import random
-import ./cat { Side }
-import ./game { Game }
-import ./level { LevelIndex, Night, levels }
-import ./round { Move, Round }
+import ../cat { Side }
+import ../game { Game }
+import ../level { LevelIndex, Night, levels }
+import ../round { Move, Round }
 
 // Sits through the earlier vases, and stops before this one's first move.
 pub fn ready_game(index: LevelIndex, seed: u32) -> Game {
