@@ -14,11 +14,11 @@ pub const start_time = -course.fall_beats - 2.5
 pub fn time_after(ticks: Size) -> F64 { start_time + F64(ticks) / ticks_per_beat }
 
 // Returns where the vase's cells are, leaving out the holes.
-pub fn pixels_at(event: Accident, mending: Repair, time: F64) -> List<Pixel> {
+pub fn pixels_at(accident: Accident, mending: Repair, time: F64) -> List<Pixel> {
   var pixels = List<Pixel>()
-  for piece, outline in event.shapes {
-    if exists_at(piece, event.break_count, time) {
-      pixels.append(outline.placed(event.courses[piece].pose_at(time)))
+  for piece, outline in accident.shapes {
+    if exists_at(piece, accident.break_count, time) {
+      pixels.append(outline.placed(accident.courses[piece].pose_at(time)))
     }
   }
 

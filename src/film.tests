@@ -6,15 +6,16 @@ test "every frame shows each cell once, apart from those of the missed shard" (
   seed: u32,
 ) {
   var rng = random.new(seed)
-  event = Accident.new(design, 3, edit rng)
-  var mending = Repair.new(event.shards, 3)
+  accident = Accident.new(design, 3, edit rng)
+  var mending = Repair.new(accident.shards, 3)
   mending.lose(6)
   expect mending.join(3, 4) and mending.join(1, 2)
 
-  kept =
-    List.filled_by(event.cells.size, cell => Size(cell)).filter(cell => event.shards[cell] != 6)
+  kept = List
+    .filled_by(accident.cells.size, cell => Size(cell))
+    .filter(cell => accident.shards[cell] != 6)
   for ticks in 0..200 {
-    expect pixels_at(event, mending, time_after(ticks)).map(pixel => pixel.cell).sorted() == kept
+    expect pixels_at(accident, mending, time_after(ticks)).map(pixel => pixel.cell).sorted() == kept
   }
 }
 

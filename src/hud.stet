@@ -18,32 +18,32 @@ pub fn put_line(edit frame: Frame, row: Int, left: Str, right: Str) {
 }
 
 // The accident from the shelf, at the left, to stillness, with a letter at each break's moment.
-pub fn put_timeline(edit frame: Frame, row: Int, playing: Round, time: F64) {
+pub fn put_timeline(edit frame: Frame, row: Int, round: Round, time: F64) {
   length = frame.columns - 2
-  now = place_on_timeline(playing, time, length)
+  now = place_on_timeline(round, time, length)
   put_line(edit frame, row, "━".repeat(now) + "●", "·".repeat(length - 1 - now))
-  for broken in 0..playing.level.break_count {
-    (letter, color) = badge(broken, playing.level.break_count)
-    (text, style) = match playing.outcomes.first_where(outcome => outcome.broken == broken) {
+  for broken in 0..round.level.break_count {
+    (letter, color) = badge(broken, round.level.break_count)
+    (text, style) = match round.outcomes.first_where(outcome => outcome.broken == broken) {
       none => (" {letter} ", Style { ..ink(color, on: night), reverse: true })
       some(outcome) if outcome.lost is none => (" {letter}✓", ink(good, on: night))
       some(_) => (" {letter}✗", ink(bad, on: night))
     }
 
     // The moment is at the badge's right end, so it comes just as the dot gets there.
-    frame.put(place_on_timeline(playing, F64(broken), length) - 1, row, text, style)
+    frame.put(place_on_timeline(round, F64(broken), length) - 1, row, text, style)
   }
 }
 
-fn place_on_timeline(playing: Round, time: F64, length: Int) -> Int {
-  share = (time + course.fall_beats) / (playing.accident.end_time() + course.fall_beats)
+fn place_on_timeline(round: Round, time: F64, length: Int) -> Int {
+  share = (time + course.fall_beats) / (round.accident.end_time() + course.fall_beats)
   nearest(share.clamp(0.0, 1.0) * F64(length - 1))
 }
 
 // Says what has just happened, or else what to do next.
-pub fn advice(playing: Round) -> Text {
-  break_count = playing.level.break_count
-  if playing.outcomes.last() is some(latest) and latest.age < news_ticks {
+pub fn advice(round: Round) -> Text {
+  break_count = round.level.break_count
+  if round.outcomes.last() is some(latest) and latest.age < news_ticks {
     letter = badge(latest.broken, break_count).0
     return if latest.lost is none {
       "Clink! {letter} is mended."
@@ -52,16 +52,16 @@ pub fn advice(playing: Round) -> Text {
     }
   }
 
-  next = playing.repair.next_break() else return "Up it goes!"
-  if playing.is_hurrying() { return "All on course." }
+  next = round.repair.next_break() else return "Up it goes!"
+  if round.is_hurrying() { return "All on course." }
   "The {badge(next, break_count).0} pieces must meet next."
 }
 
 // Says what the latest miss has cost a run, while that's news. The last one comes just before the
 // rewind ends, so its news goes on for some of the closing film's ticks.
-pub fn cost_news(playing: Round, latest_cost: Int, film_ticks: Size = 0) -> Text? {
-  miss = try playing.outcomes.last_where(outcome => outcome.lost is not none)
+pub fn cost_news(round: Round, latest_cost: Int, film_ticks: Size = 0) -> Text? {
+  miss = try round.outcomes.last_where(outcome => outcome.lost is not none)
   if miss.age + film_ticks >= news_ticks { return none }
-  letter = badge(miss.broken, playing.level.break_count).0
+  letter = badge(miss.broken, round.level.break_count).0
   "Too late! {letter} costs {latest_cost.with_noun("life", "lives")}."
 }

@@ -7,9 +7,9 @@ fn first_round() -> Round {
   Round.new(levels[0], edit rng)
 }
 
-fn timeline(playing: Round) -> Text {
+fn timeline(round: Round) -> Text {
   var frame = Frame.new((30, 1))
-  put_timeline(edit frame, 0, playing, playing.time())
+  put_timeline(edit frame, 0, round, round.time())
   frame.text().trim()
 }
 
@@ -19,32 +19,32 @@ test "a round starts at the right of the timeline, with A the first break to com
 }
 
 test "a miss is reported for a while, and stays on the timeline" {
-  var playing = first_round()
-  while playing.outcomes.is_empty() { playing.tick() }
-  expect advice(playing) == "Too late! A leaves a hole."
-  for _ in 0..news_ticks { playing.tick() }
-  expect advice(playing) == "The B pieces must meet next." and timeline(playing).contains("A✗")
+  var round = first_round()
+  while round.outcomes.is_empty() { round.tick() }
+  expect advice(round) == "Too late! A leaves a hole."
+  for _ in 0..news_ticks { round.tick() }
+  expect advice(round) == "The B pieces must meet next." and timeline(round).contains("A✗")
 }
 
 test "a mended break is reported" {
-  var playing = first_round()
-  while playing.outcomes.is_empty() {
-    if player.next_move(playing) is some(move) { playing.play(move) }
-    playing.tick()
+  var round = first_round()
+  while round.outcomes.is_empty() {
+    if player.next_move(round) is some(move) { round.play(move) }
+    round.tick()
   }
 
-  expect advice(playing) == "Clink! A is mended." and timeline(playing).contains("A✓")
+  expect advice(round) == "Clink! A is mended." and timeline(round).contains("A✓")
 }
 
 test "in a run, a join just after a miss doesn't hide what that cost" {
-  var playing = player.ready_game(4, seed: 3).round
+  var round = player.ready_game(4, seed: 3).round
   for move in player.mashed_keys(3)[..1009] {
-    playing.play(move)
-    playing.tick()
+    round.play(move)
+    round.tick()
   }
 
-  expect advice(playing) == "Clink! G is mended."
-  expect cost_news(playing, 2) == "Too late! F costs 2 lives."
-  for _ in 0..news_ticks { playing.tick() }
-  expect cost_news(playing, 2) is none
+  expect advice(round) == "Clink! G is mended."
+  expect cost_news(round, 2) == "Too late! F costs 2 lives."
+  for _ in 0..news_ticks { round.tick() }
+  expect cost_news(round, 2) is none
 }

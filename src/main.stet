@@ -35,16 +35,16 @@ const max_held_bytes = 3000
 
 // Takes over the terminal, runs the view until it ends, records the run, and then puts the terminal
 // back. It leaves in `warnings` those that it couldn't give.
-fn run_on_screen(edit playing: Game, file: ScoreFile, edit warnings: List<Text>) -> ui.Ending {
+fn run_on_screen(edit game: Game, file: ScoreFile, edit warnings: List<Text>) -> ui.Ending {
   (ending, received) = terminal.full_screen(time_to_stop, screen => stopping.until_signal(() => {
     with Backlog = outlet.Unsent.new() {
       ending = with ScreenIo = screen.io(), ScreenIo = Outlet { screen } {
-        run_view(edit playing, file)
+        run_view(edit game, file)
       }
 
       // This can't wait until the screen has been given back, when a signal would end the program.
-      was_signaled = stopping.hold_off(() => record_run(edit playing, file))
-      warnings = playing.unsaved_runs.map(warning)
+      was_signaled = stopping.hold_off(() => record_run(edit game, file))
+      warnings = game.unsaved_runs.map(warning)
       if can_warn_on_screen(warnings) { warn(replace(edit warnings, [])) }
       finish_drawing(was_signaled)
       ending
@@ -63,10 +63,10 @@ fn finish_drawing(was_signaled: Bool) {
   if not tasks.uncanceled(time_for_terminal, outlet.flush) { tasks.quit(exit_status(:interrupted)) }
 }
 
-fn run_view(edit playing: Game, file: ScoreFile) -> ui.Ending {
+fn run_view(edit game: Game, file: ScoreFile) -> ui.Ending {
   has_color = ScreenIo.palette() is not :plain | :no_color
   ui.run_with_hand_over(
-    edit playing,
+    edit game,
     ui.Options { uses_mouse: false },
     (edit draft, edit provider) => with ui.View = edit provider {
       view.show(edit draft, has_color)
@@ -76,27 +76,27 @@ fn run_view(edit playing: Game, file: ScoreFile) -> ui.Ending {
 }
 
 // A save that fails isn't tried again, since it may have failed after the file was replaced.
-fn record_run(edit playing: Game, file: ScoreFile) {
+fn record_run(edit game: Game, file: ScoreFile) {
   claim ScoreFile.add.calls.size <= 1
-  claim if (old playing).record is not :pending { ScoreFile.add never called }
-  claim if ScoreFile.add called { playing.record is not :pending }
+  claim if (old game).record is not :pending { ScoreFile.add never called }
+  claim if ScoreFile.add called { game.record is not :pending }
 
   // A run is listed as unsaved exactly if its save failed.
-  spec earlier = (old playing).unsaved_runs
+  spec earlier = (old game).unsaved_runs
   claim if ScoreFile.add failed {
-    playing.unsaved_runs.size == earlier.size + 1
-      and playing.unsaved_runs[..earlier.size] == earlier
-      and playing.unsaved_runs[earlier.size].entry == (old playing).unrecorded_run()
+    game.unsaved_runs.size == earlier.size + 1
+      and game.unsaved_runs[..earlier.size] == earlier
+      and game.unsaved_runs[earlier.size].entry == (old game).unrecorded_run()
   } else {
-    playing.unsaved_runs == earlier
+    game.unsaved_runs == earlier
   }
 
-  entry = playing.unrecorded_run() else return
+  entry = game.unrecorded_run() else return
   (best, place) = as_cleanup(() => file.add(entry)) catch e {
-    return playing.note_unsaved(entry, "{e}")
+    return game.note_unsaved(entry, "{e}")
   }
 
-  playing.note_ranked(best, place)
+  game.note_ranked(best, place)
 }
 
 fn warning(unsaved: UnsavedRun) -> Text {
@@ -113,9 +113,9 @@ fn warn(warnings: [Text]) {
 }
 
 // Plays until the player leaves, and returns the exit status.
-pub fn play(take playing: Game, file: ScoreFile) -> u8 {
+pub fn play(take game: Game, file: ScoreFile) -> u8 {
   var warnings = List<Text>()
-  status = exit_status(run_on_screen(edit playing, file, edit warnings)) catch e {
+  status = exit_status(run_on_screen(edit game, file, edit warnings)) catch e {
     io.report(1, "unbreak: can't use the terminal: {e}")
   }
 

@@ -22,43 +22,43 @@ type HeadStart =
   | long_sitting
 
 fn HeadStart.game(self) -> Game {
-  var playing = player.nine_lives(if self is :clean_paws { 3 } else { 24 })
+  var game = player.nine_lives(if self is :clean_paws { 3 } else { 24 })
   match self {
     :one_vase_in => {
-      player.sit_through(edit playing)
-      playing.go_on()
+      player.sit_through(edit game)
+      game.go_on()
     }
     :two_vases_in => {
-      for _ in 0..2 { player.sit_through(edit playing) }
-      playing.go_on()
+      for _ in 0..2 { player.sit_through(edit game) }
+      game.go_on()
     }
     :retrying_first | :retrying_second => {
-      if self is :retrying_second { player.sit_through(edit playing) }
-      player.sit_through(edit playing)
-      playing.go_on()
-      playing.retry()
-      player.start_rewind(edit playing)
+      if self is :retrying_second { player.sit_through(edit game) }
+      player.sit_through(edit game)
+      game.go_on()
+      game.retry()
+      player.start_rewind(edit game)
     }
     :nearly_lost => {
-      for _ in 0..2 { player.sit_through(edit playing) }
-      player.start_rewind(edit playing)
-      while playing.round.time() > -0.5 { playing.tick() }  // Half a second is left.
+      for _ in 0..2 { player.sit_through(edit game) }
+      player.start_rewind(edit game)
+      while game.round.time() > -0.5 { game.tick() }  // Half a second is left.
     }
     :clean_paws => {
-      player.mend(edit playing)
-      player.start_rewind(edit playing)
+      player.mend(edit game)
+      player.start_rewind(edit game)
     }
     :last_vase_holed => {
-      for _ in 0..24 { player.mend(edit playing) }
-      player.start_rewind(edit playing)
-      while playing.round.time() > -0.5 { playing.tick() }
+      for _ in 0..24 { player.mend(edit game) }
+      player.start_rewind(edit game)
+      while game.round.time() > -0.5 { game.tick() }
     }
     :long_sitting => for seed in 0..u32(100) {
-      playing.note_unsaved(Entry { points: 79, vases: 3, seed }, damaged)
+      game.note_unsaved(Entry { points: 79, vases: 3, seed }, damaged)
     }
   }
 
-  playing
+  game
 }
 
 // With an argument, its terminal hangs just after the first screen.

@@ -25,24 +25,24 @@ const lost_color: Rgb = 0x484452
 const hole_edge: Rgb = 0x5e4c52
 const break_colors: [Rgb; 4] = [0xffd75f, 0xff87d7, 0x5fd7ff, 0xd0d0d0]
 
-// Breaks are lettered in the order that the player comes to them. Returns a letter and its color.
+// Breaks are lettered in the order that the cat comes to them. Returns a letter and its color.
 pub fn badge(broken: Piece, break_count: Size) -> (Char, Rgb) {
   turn = break_count - 1 - broken
   (Char(u8('A' + turn)), break_colors[turn % break_colors.size])
 }
 
 // The accident at one time of the film, with whatever holes the vase has so far.
-pub fn forward(playing: Round, time: F64) -> Picture {
+pub fn forward(round: Round, time: F64) -> Picture {
   var picture = art.furnished_room(:warm, time)
-  event = playing.accident
+  accident = round.accident
   until_push = -course.fall_beats - time
   if until_push > 0.0 {
-    intact = event.shapes[whole_vase].placed(event.courses[whole_vase].start())
+    intact = accident.shapes[whole_vase].placed(accident.courses[whole_vase].start())
     draw_outline(edit picture, intact, hole_edge)
   }
 
-  pieces = film.pixels_at(event, playing.repair, time)
-  draw_piece(edit picture, pieces, event.cells)
+  pieces = film.pixels_at(accident, round.repair, time)
+  draw_piece(edit picture, pieces, accident.cells)
 
   // The cat creeps up on the vase, pushes it, and looks away once it has landed.
   x = (8 - nearest(2.0 * until_push)).clamp(7, 12)
@@ -50,7 +50,7 @@ pub fn forward(playing: Round, time: F64) -> Picture {
   posture: Stance = if until_push.abs() < 0.25 { :swiping } else { :standing }
   art.draw_cat(edit picture, x, room.shelf_y, facing, posture, pieces)
 
-  draw_burst(edit picture, event.courses[whole_vase].end().at, 2.5 * time, spark_color)
+  draw_burst(edit picture, accident.courses[whole_vase].end().at, 2.5 * time, spark_color)
   picture
 }
 
@@ -79,42 +79,35 @@ pub fn collection(finished: [Repair]) -> Picture {
   picture
 }
 
-pub fn backward(playing: Round) -> Picture {
-  var picture = art.furnished_room(:cold, playing.time())
-  var pieces = playing.outcomes.flat_map(outcome => lost_pixels(playing, outcome))
+pub fn backward(round: Round) -> Picture {
+  var picture = art.furnished_room(:cold, round.time())
+  var pieces = round.outcomes.flat_map(outcome => lost_pixels(round, outcome))
   for pixel in pieces { picture.plot(pixel.x, pixel.y, lost_color) }
 
   // Only the next break's pieces show where they should be, since more would clutter the floor.
-  for piece in playing.loose_pieces() {
-    if playing.drift(piece) != 0 and playing.repair.next_break() == parent(piece) {
-      on_course = playing.pixels(piece, playing.true_pose(piece))
+  for piece in round.loose_pieces() {
+    if round.drift(piece) != 0 and round.repair.next_break() == parent(piece) {
+      on_course = round.pixels(piece, round.true_pose(piece))
       draw_outline(edit picture, on_course, course_color, over: pieces)
     }
   }
 
-  target = playing.target()
-  for piece in playing.loose_pieces() {
-    pixels = playing.pixels(piece, playing.pose(piece))
-    draw_piece(edit picture, pixels, playing.accident.cells)
+  target = round.target()
+  for piece in round.loose_pieces() {
+    pixels = round.pixels(piece, round.pose(piece))
+    draw_piece(edit picture, pixels, round.accident.cells)
     if piece != whole_vase {
-      tag(edit picture, playing, piece, pixels, is_target: target == piece)
+      tag(edit picture, round, piece, pixels, is_target: target == piece)
     }
 
     pieces.append(pixels)
   }
 
-  player = playing.cat
-  art.draw_cat(
-    edit picture,
-    nearest(player.x),
-    player.feet_y(),
-    player.facing,
-    stance(player),
-    pieces,
-  )
-  for outcome in playing.outcomes {
+  cat = round.cat
+  art.draw_cat(edit picture, nearest(cat.x), cat.feet_y(), cat.facing, stance(cat), pieces)
+  for outcome in round.outcomes {
     color: Rgb = if outcome.lost is none { spark_color } else { bad }
-    center = playing.middle(outcome.lost else outcome.broken, outcome.pose)
+    center = round.middle(outcome.lost else outcome.broken, outcome.pose)
     draw_burst(edit picture, center, F64(outcome.age) / 12.0, color)
   }
 
@@ -122,9 +115,9 @@ pub fn backward(playing: Round) -> Picture {
 }
 
 // A lost piece drops out of time. It loses its glaze and falls to the floor.
-fn lost_pixels(playing: Round, outcome: Outcome) -> List<Pixel> {
+fn lost_pixels(round: Round, outcome: Outcome) -> List<Pixel> {
   piece = outcome.lost else return []
-  pixels = playing.pixels(piece, outcome.pose)
+  pixels = round.pixels(piece, outcome.pose)
   bottom = pixels.map(pixel => pixel.y).max() else panic("a piece has at least one shard")
   drop = min(outcome.age * outcome.age / 8, room.floor_y + 1 - bottom)
   pixels.map(pixel => Pixel { ..pixel, y: pixel.y + drop })
@@ -140,10 +133,10 @@ fn draw_burst(edit picture: Picture, center: room.Point, progress: F64, color: R
   }
 }
 
-fn stance(player: Cat) -> Stance {
-  if player.is_swiping() { return :swiping }
-  if player.feet_y() < room.floor_y { return :running }
-  if player.is_darting() and nearest(player.x) / 4 % 2 == 0 { :running } else { :standing }
+fn stance(cat: Cat) -> Stance {
+  if cat.is_swiping() { return :swiping }
+  if cat.feet_y() < room.floor_y { return :running }
+  if cat.is_darting() and nearest(cat.x) / 4 % 2 == 0 { :running } else { :standing }
 }
 
 fn draw_piece(edit picture: Picture, pixels: [Pixel], cells: [Cell]) {
@@ -164,9 +157,9 @@ fn draw_outline(edit picture: Picture, pixels: [Pixel], color: Rgb, over: [Pixel
 }
 
 // Labels a piece with its break's letter, and an arrow for each pat that it needs.
-fn tag(edit picture: Picture, playing: Round, piece: Piece, pixels: [Pixel], is_target: Bool) {
-  (letter, color) = badge(parent(piece), playing.level.break_count)
-  drift = playing.drift(piece)
+fn tag(edit picture: Picture, round: Round, piece: Piece, pixels: [Pixel], is_target: Bool) {
+  (letter, color) = badge(parent(piece), round.level.break_count)
+  drift = round.drift(piece)
   style = if drift == 0 {
     ink(good, on: night)
   } else {
@@ -174,8 +167,8 @@ fn tag(edit picture: Picture, playing: Round, piece: Piece, pixels: [Pixel], is_
   }
 
   top = pixels.map(pixel => pixel.y).min() else panic("a piece has at least one shard")
-  middle = playing.middle(piece, playing.pose(piece))
-  (open, close) = marks(is_target, playing.would_help(piece))
+  middle = round.middle(piece, round.pose(piece))
+  (open, close) = marks(is_target, round.would_help(piece))
   picture.label(nearest(middle.x), top - 2, "{open}{tag_text(letter, drift)}{close}", style)
 }
 

@@ -19,47 +19,47 @@ pub fn largest_scale(columns: Size, rows: Size) -> Size? {
   if scale >= 1 { scale } else { none }
 }
 
-pub fn draw(playing: Game, scale: Size, has_color: Bool = true) -> Frame {
+pub fn draw(game: Game, scale: Size, has_color: Bool = true) -> Frame {
   var frame = Frame.new((room.width * scale, room_rows * scale + text_rows))
-  hud.put_line(edit frame, 0, heading(playing), time_sign(playing))
-  if playing.phase is :title | :briefing | :tally {
+  hud.put_line(edit frame, 0, heading(game), time_sign(game))
+  if game.phase is :title | :briefing | :tally {
     hud.put_line(edit frame, 1, "", "")
   } else {
-    hud.put_timeline(edit frame, 1, playing.round, shown_time(playing))
+    hud.put_timeline(edit frame, 1, game.round, shown_time(game))
   }
 
-  var picture = picture_of(playing)
+  var picture = picture_of(game)
   if not has_color { picture.remove_color() }
   frame.put_frame(0, 2, picture.to_frame(scale))
-  hud.put_line(edit frame, frame.rows - 1, caption(playing), keys(playing))
+  hud.put_line(edit frame, frame.rows - 1, caption(game), keys(game))
   frame
 }
 
-fn shown_time(playing: Game) -> F64 {
-  match playing.phase {
+fn shown_time(game: Game) -> F64 {
+  match game.phase {
     :opening_film(ticks) | :closing_film(ticks) => film.time_after(ticks)
-    :ready | :rewinding | :paused => playing.round.time()
+    :ready | :rewinding | :paused => game.round.time()
     :title | :briefing | :score | :tally => film.start_time
   }
 }
 
-fn picture_of(playing: Game) -> Picture {
-  var picture = match playing.phase {
+fn picture_of(game: Game) -> Picture {
+  var picture = match game.phase {
     :title | :opening_film(_) | :closing_film(_) | :score =>
-      scene.forward(playing.round, shown_time(playing))
-    :ready | :rewinding | :paused => scene.backward(playing.round)
-    :briefing | :tally => scene.collection(playing.finished)
+      scene.forward(game.round, shown_time(game))
+    :ready | :rewinding | :paused => scene.backward(game.round)
+    :briefing | :tally => scene.collection(game.finished)
   }
 
-  match playing.phase {
-    :title => add_card(edit picture, 55, 25, title_card(playing))
+  match game.phase {
+    :title => add_card(edit picture, 55, 25, title_card(game))
     :briefing => add_card(edit picture, 40, 14, nine_lives_rules)
-    :ready if playing.night == 1 and playing.level_index == 0 =>
+    :ready if game.night == 1 and game.level_index == 0 =>
       add_card(edit picture, 40, 8, instructions)
-    :score => add_card(edit picture, 54, 24, score_card(playing))
-    :tally => match playing.run {
-      some(run) => add_card(edit picture, 48, 32, last_card(playing, run))
-      none => add_card(edit picture, 46, 28, tally_card(playing))
+    :score => add_card(edit picture, 54, 24, score_card(game))
+    :tally => match game.run {
+      some(run) => add_card(edit picture, 48, 32, last_card(game, run))
+      none => add_card(edit picture, 46, 28, tally_card(game))
     }
     else => {}
   }
@@ -107,15 +107,15 @@ const instructions = """
   half the vase, and often needs a pat in mid-leap: press ↑, then Space.
   """
 
-fn title_card(playing: Game) -> Text {
-  best = playing.best.entries.first().map(entry => "   Best score {entry.points}") else ""
-  "{story}\n\nSeed {playing.seed}{best}"
+fn title_card(game: Game) -> Text {
+  best = game.best.entries.first().map(entry => "   Best score {entry.points}") else ""
+  "{story}\n\nSeed {game.seed}{best}"
 }
 
-fn score_card(playing: Game) -> Text {
-  percent = playing.round.repair.percent_saved()
+fn score_card(game: Game) -> Text {
+  percent = game.round.repair.percent_saved()
   verdict = "You saved {percent}% of the vase.\n{remark(percent)}"
-  run = playing.run else return verdict
+  run = game.run else return verdict
   score = run.scores.last() else panic("a vase is scored as its rewind ends")
   (praise, factor) = if score.has_clean_paws() {
     ("Clean paws count double!\n", " × 2")
@@ -131,25 +131,25 @@ fn score_card(playing: Game) -> Text {
     """
 }
 
-fn tally_card(playing: Game) -> Text {
-  whole = playing.finished.count(mending => mending.percent_saved() == 100)
+fn tally_card(game: Game) -> Text {
+  whole = game.finished.count(mending => mending.percent_saved() == 100)
   ending = if whole == levels.size { "Who's a good cat?" } else { "Blame the dog." }
   """
     The humans are home.
     They find {whole} of {levels.size} vases whole. {ending}
-    Seed {playing.seed}
+    Seed {game.seed}
     """
 }
 
-fn last_card(playing: Game, run: Run) -> Text {
+fn last_card(game: Game, run: Run) -> Text {
   verdict = if run.is_won() { "You won! Who's a good cat?" } else { "You lost. No lives are left." }
-  warning = if playing.record is :unsaved { " This run wasn't saved." } else { "" }
+  warning = if game.record is :unsaved { " This run wasn't saved." } else { "" }
   var card = "{verdict}\nYou made {run.points()} points.{warning}"
-  if not playing.best.entries.is_empty() { card.add("\nBest  Points  Vases        Seed") }
-  for place, entry in playing.best.entries {
+  if not game.best.entries.is_empty() { card.add("\nBest  Points  Vases        Seed") }
+  for place, entry in game.best.entries {
     columns = [(place + 1, 4), (entry.points, 8), (entry.vases, 7), (Int(entry.seed), 12)]
     card.add("\n" + columns.map(((number, width)) => "{number}".pad_start(width)).join(""))
-    if playing.record == :ranked(place) { card.add("  < this run") }
+    if game.record == :ranked(place) { card.add("  < this run") }
   }
 
   card
@@ -162,41 +162,41 @@ table remark(percent: Int) -> Str {
   else    => "It is now mostly air."
 }
 
-fn heading(playing: Game) -> Text {
-  if playing.phase is :title | :briefing | :tally { return "Unbreak the Vase" }
-  vase = "Vase {playing.level_index + 1} of {levels.size}: {playing.round.level.vase.title}"
-  run = playing.run else return vase
-  "Night {playing.night}  {vase}  Lives {run.lives}  Points {run.points()}"
+fn heading(game: Game) -> Text {
+  if game.phase is :title | :briefing | :tally { return "Unbreak the Vase" }
+  vase = "Vase {game.level_index + 1} of {levels.size}: {game.round.level.vase.title}"
+  run = game.run else return vase
+  "Night {game.night}  {vase}  Lives {run.lives}  Points {run.points()}"
 }
 
-fn time_sign(playing: Game) -> Str {
-  match playing.phase {
+fn time_sign(game: Game) -> Str {
+  match game.phase {
     :opening_film(_) | :closing_film(_) => "PLAY >"
     :ready => "READY"
     :paused => "PAUSED"
-    :rewinding => if playing.round.is_hurrying() { "<<<< REWIND" } else { "<< REWIND" }
+    :rewinding => if game.round.is_hurrying() { "<<<< REWIND" } else { "<< REWIND" }
     :title | :briefing | :score | :tally => ""
   }
 }
 
-fn caption(playing: Game) -> Text {
-  match playing.phase {
-    :opening_film(_) => if shown_time(playing) < 0.0 { "It's so near the edge." } else { "Oops." }
+fn caption(game: Game) -> Text {
+  match game.phase {
+    :opening_film(_) => if shown_time(game) < 0.0 { "It's so near the edge." } else { "Oops." }
     :ready => "Move to start."
-    :rewinding | :paused => cost_news(playing, 0) else hud.advice(playing.round)
-    :closing_film(ticks) => cost_news(playing, ticks) else "The accident, as you repaired it."
+    :rewinding | :paused => cost_news(game, 0) else hud.advice(game.round)
+    :closing_film(ticks) => cost_news(game, ticks) else "The accident, as you repaired it."
     :title | :briefing | :score | :tally => ""
   }
 }
 
-fn cost_news(playing: Game, film_ticks: Size) -> Text? {
-  run = try playing.run
-  hud.cost_news(playing.round, run.latest_cost, film_ticks)
+fn cost_news(game: Game, film_ticks: Size) -> Text? {
+  run = try game.run
+  hud.cost_news(game.round, run.latest_cost, film_ticks)
 }
 
-fn keys(playing: Game) -> Str {
-  if playing.run is none { return usual_keys(playing.phase) }
-  keys_in_run(playing.phase, playing.can_retry())
+fn keys(game: Game) -> Str {
+  if game.run is none { return usual_keys(game.phase) }
+  keys_in_run(game.phase, game.can_retry())
 }
 
 table keys_in_run(phase: Phase, can_retry: Bool) -> Str {

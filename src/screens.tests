@@ -46,15 +46,15 @@ fn expected_percent(played: Round) -> Int {
   100 * expected_vase(played, 0).size / played.level.vase.cells().size
 }
 
-fn expect_on_shelf(playing: Game) {
-  left = 24 - (playing.round.accident.shapes[whole_vase].pivot.x.to_int() else panic("no pivot"))
-  seen = Sight.new(draw(playing, 1)).glazed(playing.round.level.vase)
-  expect seen == expected_vase(playing.round, left)
-  expect_colorless_vase(playing, playing.round, left)
+fn expect_on_shelf(game: Game) {
+  left = 24 - (game.round.accident.shapes[whole_vase].pivot.x.to_int() else panic("no pivot"))
+  seen = Sight.new(draw(game, 1)).glazed(game.round.level.vase)
+  expect seen == expected_vase(game.round, left)
+  expect_colorless_vase(game, game.round, left)
 }
 
-fn expect_colorless_vase(playing: Game, played: Round, left: Int) {
-  blocks = Sight.new(draw(playing, 1, has_color: false)).blocks()
+fn expect_colorless_vase(game: Game, played: Round, left: Int) {
+  blocks = Sight.new(draw(game, 1, has_color: false)).blocks()
   on_shelf = blocks.filter(spot => left <= spot.x < left + vase.width and spot.y < room.shelf_y)
   expect Set.of(on_shelf) == Set.of(expected_vase(played, left).keys())
 }
@@ -66,22 +66,22 @@ test "the closing film, the score and the tally show a hole for just the missed 
     [:steady, :slow, :idle, :idle, :steady],
   )
 
-  var playing = Game.new(each(1, 2)), rounds = List<Round>()
+  var game = Game.new(each(1, 2)), rounds = List<Round>()
   for pace in paces {
-    playing.rewind_at(pace)
-    rounds.push(playing.round)
-    expect_on_shelf(playing)
-    playing.go_on()
-    expect_on_shelf(playing)
-    expect draw(playing, 1).text().contains("saved {expected_percent(playing.round)}% of")
-    playing.go_on()
+    game.rewind_at(pace)
+    rounds.push(game.round)
+    expect_on_shelf(game)
+    game.go_on()
+    expect_on_shelf(game)
+    expect draw(game, 1).text().contains("saved {expected_percent(game.round)}% of")
+    game.go_on()
   }
 
-  tally = draw(playing, 1)
+  tally = draw(game, 1)
   seen = Sight.new(tally)
   for index, played in rounds {
     expect seen.glazed(played.level.vase) == expected_vase(played, 16 * index)
-    expect_colorless_vase(playing, played, 16 * index)
+    expect_colorless_vase(game, played, 16 * index)
   }
 
   percents = rounds.map(played => expected_percent(played))
@@ -92,16 +92,16 @@ test "the closing film, the score and the tally show a hole for just the missed 
 
 test "a retry replaces the vase's holes, for better or worse" {
   (first_try, second_try) = each((Pace.idle, Pace.steady), (Pace.steady, Pace.idle))
-  var playing = Game.new(1)
-  playing.rewind_at(first_try)
-  playing.go_on()
-  playing.retry()
-  playing.rewind_at(second_try)
-  played = playing.round
+  var game = Game.new(1)
+  game.rewind_at(first_try)
+  game.go_on()
+  game.retry()
+  game.rewind_at(second_try)
+  played = game.round
   expect (expected_percent(played) == 100) == (second_try is :steady)
-  for _ in 1..levels.size { playing.rewind_at(:idle) }
-  while playing.phase is not :tally { playing.go_on() }
-  expect Sight.new(draw(playing, 1)).glazed(:jug) == expected_vase(played, 0)
+  for _ in 1..levels.size { game.rewind_at(:idle) }
+  while game.phase is not :tally { game.go_on() }
+  expect Sight.new(draw(game, 1)).glazed(:jug) == expected_vase(played, 0)
 }
 
 // Where the round has its loose pieces. A later piece is in front of an earlier one.
@@ -223,30 +223,30 @@ fn expect_lost_pieces(seen: Sight, played: Round) {
 test "all through a round, the screen shows things as the round has them" {
   index: LevelIndex = each(0, 2, 4)
   pace = each(Pace.steady, Pace.slow)
-  var playing = Game.new(3)
-  for _ in 0..index { playing.rewind_at(:idle) }
-  while playing.phase is not :rewinding { playing.go_on() }
-  while playing.phase is :rewinding {
-    screen = draw(playing, 1)
-    expect_timeline(screen.text().lines()[1].char_list(), playing.round)
+  var game = Game.new(3)
+  for _ in 0..index { game.rewind_at(:idle) }
+  while game.phase is not :rewinding { game.go_on() }
+  while game.phase is :rewinding {
+    screen = draw(game, 1)
+    expect_timeline(screen.text().lines()[1].char_list(), game.round)
     seen = Sight.new(screen)
-    expect_pieces(seen, playing.round)
-    expect_outlines(seen, playing.round)
-    expect_lost_pieces(seen, playing.round)
-    expect_tags(seen, playing.round)
-    expect_cat(seen, playing.round.cat)
-    if player.next_move(playing.round) is some(move) { playing.play(move) }
-    for _ in 0..pace.ticks_per_key { playing.tick() }
+    expect_pieces(seen, game.round)
+    expect_outlines(seen, game.round)
+    expect_lost_pieces(seen, game.round)
+    expect_tags(seen, game.round)
+    expect_cat(seen, game.round.cat)
+    if player.next_move(game.round) is some(move) { game.play(move) }
+    for _ in 0..pace.ticks_per_key { game.tick() }
   }
 }
 
 test "a stray piece has an outline, and only a missed one turns gray" {
-  var playing = Game.new(3)
-  while playing.phase is not :rewinding { playing.go_on() }
-  start = Sight.new(draw(playing, 1))
+  var game = Game.new(3)
+  while game.phase is not :rewinding { game.go_on() }
+  start = Sight.new(draw(game, 1))
   expect not start.spots_of([outline_blue]).is_empty() and start.spots_of([lost_gray]).is_empty()
-  while playing.round.outcomes.is_empty() { playing.tick() }
-  expect not Sight.new(draw(playing, 1)).spots_of([lost_gray]).is_empty()
+  while game.round.outcomes.is_empty() { game.tick() }
+  expect not Sight.new(draw(game, 1)).spots_of([lost_gray]).is_empty()
 }
 
 // The head is five pixels wide and four high, with a gap between the ears.
@@ -257,19 +257,19 @@ fn is_on_head(spot: Spot, seen: Sight) -> Bool {
 }
 
 test "a shard that starts where the cat is shows in front of its body" {
-  playing = player.ready_game(2, seed: 3)
-  seen = Sight.new(draw(playing, 1))
+  game = player.ready_game(2, seed: 3)
+  seen = Sight.new(draw(game, 1))
   glazed = seen.glazed(:bottle)
-  for pixel in playing.round.pixels(5, playing.round.pose(5)) {
+  for pixel in game.round.pixels(5, game.round.pose(5)) {
     spot = Spot { x: pixel.x, y: pixel.y }
     expect glazed.has(spot) != is_on_head(spot, seen)
   }
 }
 
 test "with no color, the cat has blank eyes, and an edge against the shard that it stands on" {
-  playing = player.ready_game(0, seed: 3)
-  seen = Sight.new(draw(playing, 1))
-  solid = Sight.new(draw(playing, 1, has_color: false)).blocks()
+  game = player.ready_game(0, seed: 3)
+  seen = Sight.new(draw(game, 1))
+  solid = Sight.new(draw(game, 1, has_color: false)).blocks()
   shards = seen.glazed(:jug)
   for spot, _ in shards { expect solid.has(spot) }
   for hair in seen.fur() {
@@ -281,9 +281,9 @@ test "with no color, the cat has blank eyes, and an edge against the shard that 
 }
 
 test "with no color, each eye has solid head on both sides, even against a shard" {
-  playing = player.ready_game(0, seed: 3)
-  solid = Sight.new(draw(playing, 1, has_color: false)).blocks()
-  eye = Sight.new(draw(playing, 1)).eyes()[each(0, 1)]
+  game = player.ready_game(0, seed: 3)
+  solid = Sight.new(draw(game, 1, has_color: false)).blocks()
+  eye = Sight.new(draw(game, 1)).eyes()[each(0, 1)]
   expect not solid.has(eye) and eye.neighbors().all(next => solid.has(next))
 }
 
@@ -354,8 +354,8 @@ test "with no color, the cat is apart from the vase that it pushes" {
 }
 
 test "the first card covers no piece, tag or part of the cat" (seed: u32) {
-  playing = player.ready_game(0, seed)
-  (carded, bare) = (Sight.new(draw(playing, 1)), Sight.of(scene.backward(playing.round)))
+  game = player.ready_game(0, seed)
+  (carded, bare) = (Sight.new(draw(game, 1)), Sight.of(scene.backward(game.round)))
   expect carded.rows != bare.rows
   expect carded.glazed(:jug) == bare.glazed(:jug) and carded.tags() == bare.tags()
   expect carded.fur() == bare.fur() and carded.eyes() == bare.eyes()
@@ -380,19 +380,19 @@ fn expect_solid_pieces(played: Round) {
 }
 
 test "a run's score cards leave each vase in sight, and its last screen has just that night's" {
-  var playing = player.nine_lives(24), rounds = List<Round>()
+  var game = player.nine_lives(24), rounds = List<Round>()
   for pace in [Pace.steady, :steady, :steady, :steady, :steady, :idle, :idle, :idle] {
-    playing.rewind_at(pace)
-    rounds.push(playing.round)
-    playing.go_on()
-    expect_on_shelf(playing)
+    game.rewind_at(pace)
+    rounds.push(game.round)
+    game.go_on()
+    expect_on_shelf(game)
   }
 
-  playing.go_on()
-  last = draw(playing, 1)
+  game.go_on()
+  last = draw(game, 1)
   for index, played in rounds[5..] {
     expect Sight.new(last).glazed(played.level.vase) == expected_vase(played, 16 * index)
-    expect_colorless_vase(playing, played, 16 * index)
+    expect_colorless_vase(game, played, 16 * index)
   }
 
   expect last.text().count("%") == 3 and last.text().contains("You lost.")
@@ -411,12 +411,12 @@ test "on any night, the pieces and the cat show whatever it does" (
 
 test "each of a run's cards is shown at any scale" {
   scale = each(1..7)
-  var playing = player.nine_lives(24)
-  expect draw(playing, scale).text().contains("NINE LIVES")
-  for _ in 0..3 { player.sit_through(edit playing) }
+  var game = player.nine_lives(24)
+  expect draw(game, scale).text().contains("NINE LIVES")
+  for _ in 0..3 { player.sit_through(edit game) }
   for text in ["21 × night 1 = 21 points", "You made 79 points."] {
-    playing.go_on()
-    expect draw(playing, scale).text().contains(text)
+    game.go_on()
+    expect draw(game, scale).text().contains(text)
   }
 }
 
@@ -431,19 +431,19 @@ fn Game.mend_only(edit self, break_count: Size) {
 
 test "a run's last screen shows a retried vase as its latest try left it, for better or worse" {
   (first_joins, second_joins) = each((0, 3), (0, 1), (1, 0))
-  var playing = player.nine_lives(24)
-  player.mend(edit playing)
-  playing.mend_only(first_joins)
-  first_percent = expected_percent(playing.round)
-  if each(true, false) { playing.go_on() }
-  playing.retry()
-  playing.mend_only(second_joins)
-  played = playing.round
-  expect playing.level_index == 1 and expected_percent(played) != first_percent
-  while playing.phase is not :tally {
-    if playing.phase is :rewinding { playing.tick() } else { playing.go_on() }
+  var game = player.nine_lives(24)
+  player.mend(edit game)
+  game.mend_only(first_joins)
+  first_percent = expected_percent(game.round)
+  if each(true, false) { game.go_on() }
+  game.retry()
+  game.mend_only(second_joins)
+  played = game.round
+  expect game.level_index == 1 and expected_percent(played) != first_percent
+  while game.phase is not :tally {
+    if game.phase is :rewinding { game.tick() } else { game.go_on() }
   }
 
-  expect Sight.new(draw(playing, 1)).glazed(:amphora) == expected_vase(played, 16)
-  expect_colorless_vase(playing, played, 16)
+  expect Sight.new(draw(game, 1)).glazed(:amphora) == expected_vase(played, 16)
+  expect_colorless_vase(game, played, 16)
 }

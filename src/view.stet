@@ -17,7 +17,7 @@ const move_keys: List<(Key, Move)> = [
   (:char(' '), :pat),
 ]
 
-pub fn show(edit playing: Game, has_color: Bool = true) {
+pub fn show(edit game: Game, has_color: Bool = true) {
   if is_pressed(:char('q')) { ui.quit() }
   ui.with_size((columns, rows) => {
     // Time stands still while the room can't be seen.
@@ -25,29 +25,29 @@ pub fn show(edit playing: Game, has_color: Bool = true) {
       else return ui.text("Make the window at least 80 by 24, or press q to quit.")
 
     for (key, move) in move_keys {
-      if is_pressed(key) { playing.play(move) }
+      if is_pressed(key) { game.play(move) }
     }
 
     if is_pressed(:enter) {
-      playing.go_on()
-      hand_over_if_due(playing)
+      game.go_on()
+      hand_over_if_due(game)
     }
 
-    if is_pressed(:char('n')) { playing.choose_nine_lives() }
-    if is_pressed(:char('p')) { playing.toggle_pause() }
-    if is_pressed(:char('r')) { playing.retry() }
-    if playing.is_moving() and ui.every("tick", tick) {
-      playing.tick()
-      hand_over_if_due(playing)
+    if is_pressed(:char('n')) { game.choose_nine_lives() }
+    if is_pressed(:char('p')) { game.toggle_pause() }
+    if is_pressed(:char('r')) { game.retry() }
+    if game.is_moving() and ui.every("tick", tick) {
+      game.tick()
+      hand_over_if_due(game)
     }
 
-    ui.canvas((edit frame) => put_centered(edit frame, screens.draw(playing, scale, has_color)))
+    ui.canvas((edit frame) => put_centered(edit frame, screens.draw(game, scale, has_color)))
   })
 }
 
 // main does the saving, since a panic here would undo the note that it had been done.
-fn hand_over_if_due(playing: Game) {
-  if playing.is_record_due() { ui.hand_over() }
+fn hand_over_if_due(game: Game) {
+  if game.is_record_due() { ui.hand_over() }
 }
 
 // A capital counts as its small letter, since Caps Lock may be on.

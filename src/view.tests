@@ -5,27 +5,25 @@ import ./helpers/sight { Sight }
 import ./level { LevelIndex }
 import ./room
 
-type Screen { session: ui.Session, playing: Game, has_color: Bool = true }
+type Screen { session: ui.Session, game: Game, has_color: Bool = true }
 
 // Starts with time running backward in the first round.
 fn Screen.new(size: (Int, Int) = (80, 24)) -> Screen {
-  var screen = Screen { session: ui.Session.new(size), playing: Game.new(1) }
-  while screen.playing.phase is not :rewinding { screen.playing.go_on() }
+  var screen = Screen { session: ui.Session.new(size), game: Game.new(1) }
+  while screen.game.phase is not :rewinding { screen.game.go_on() }
   _ = screen.text()
   screen
 }
 
 // Starts before the first move of a round.
 fn Screen.ready(index: LevelIndex, seed: u32) -> Screen {
-  var screen = Screen { session: ui.Session.new((80, 24)), playing: player.ready_game(index, seed) }
+  var screen = Screen { session: ui.Session.new((80, 24)), game: player.ready_game(index, seed) }
   _ = screen.text()
   screen
 }
 
 fn Screen.frame(edit self) -> Frame {
-  @session.render((edit provider) => with ui.View = edit provider {
-    show(edit @playing, @has_color)
-  })
+  @session.render((edit provider) => with ui.View = edit provider { show(edit @game, @has_color) })
 }
 
 fn Screen.text(edit self) -> Text { @frame().text() }
@@ -53,35 +51,35 @@ test "the arrows, or a and d, move the cat" {
   var screen = Screen.new()
   screen.press(keys)
   screen.wait(5)
-  expect screen.playing.round.cat.x == x
+  expect screen.game.round.cat.x == x
 }
 
 test "Up or w leaps, and Space pats" {
   var screen = Screen.new()
   screen.press(each("\x1b[A ", "w "))
   screen.wait(1)
-  expect screen.playing.round.cat.feet_y() < room.floor_y and screen.playing.round.cat.is_swiping()
+  expect screen.game.round.cat.feet_y() < room.floor_y and screen.game.round.cat.is_swiping()
 }
 
 test "p pauses, and r starts the round again" {
   var screen = Screen.new()
-  start = screen.playing.round
+  start = screen.game.round
   screen.wait(3)
   screen.press("p")
-  expect screen.text().contains("PAUSED") and screen.playing.round != start
+  expect screen.text().contains("PAUSED") and screen.game.round != start
   screen.press("r")
-  expect screen.text().contains("Move to start") and screen.playing.round == start
+  expect screen.text().contains("Move to start") and screen.game.round == start
 }
 
 test "Enter leads through every screen of a game, and back to the title" {
   var screen = Screen.new()
   for number in 1..=5 {
     expect screen.text().contains("Vase {number} of 5")
-    while screen.playing.phase is not :rewinding { screen.press("\r") }
-    while screen.playing.phase is :rewinding { screen.playing.tick() }
+    while screen.game.phase is not :rewinding { screen.press("\r") }
+    while screen.game.phase is :rewinding { screen.game.tick() }
     expect screen.text().contains("PLAY")
     screen.press("\r")
-    expect screen.text().contains("{screen.playing.round.repair.percent_saved()}% of the vase")
+    expect screen.text().contains("{screen.game.round.repair.percent_saved()}% of the vase")
     screen.press("\r")
   }
 
@@ -92,17 +90,17 @@ test "Enter leads through every screen of a game, and back to the title" {
 
 test "time stands still while the window is too small" {
   var screen = Screen.new(each((79, 24), (80, 23)))
-  start = screen.playing.round.time()
+  start = screen.game.round.time()
   screen.wait(3)
-  expect screen.text().contains("at least 80 by 24") and screen.playing.round.time() == start
+  expect screen.text().contains("at least 80 by 24") and screen.game.round.time() == start
   screen.session.resize((80, 24))
   screen.wait(3)
-  expect screen.text().contains("A>") and screen.playing.round.time() < start
+  expect screen.text().contains("A>") and screen.game.round.time() < start
 }
 
 // The player in human.tests counts in ticks, so its pace is only human if this holds.
 test "a second is thirty ticks, however many keys are pressed" {
-  var screen = Screen.new(), expected = copy screen.playing.round
+  var screen = Screen.new(), expected = copy screen.game.round
   keys = each("", "w")
   for _ in 0..333 {
     screen.session.advance(3ms)
@@ -110,7 +108,7 @@ test "a second is thirty ticks, however many keys are pressed" {
   }
 
   for _ in 0..30 { expected.tick() }
-  expect screen.playing.round.time() == expected.time()
+  expect screen.game.round.time() == expected.time()
 }
 
 test "a screen of any size can be drawn" (columns: u8, rows: u8) {
@@ -125,7 +123,7 @@ test "a tag's marks say whether Space would help its piece, also in a pause or w
     screen.wait(6)
     expect screen.tags() == "B> {middle} <<A"
     screen.press("p")
-    expect screen.playing.phase is :paused and screen.tags() == "B> {middle} <<A"
+    expect screen.game.phase is :paused and screen.tags() == "B> {middle} <<A"
   }
 }
 
@@ -151,7 +149,7 @@ test "with Caps Lock on, the cat still darts and leaps" {
   var screen = Screen.ready(0, seed: 3)
   screen.press("{key}W")
   screen.wait(5)
-  expect screen.playing.round.cat.x == x and screen.playing.round.cat.feet_y() < room.floor_y
+  expect screen.game.round.cat.x == x and screen.game.round.cat.feet_y() < room.floor_y
 }
 
 test "with Caps Lock on, P pauses, R starts again and Q quits" {
@@ -159,7 +157,7 @@ test "with Caps Lock on, P pauses, R starts again and Q quits" {
   screen.press("\rP")
   expect screen.text().lines()[0].ends_with("PAUSED")
   screen.press("R")
-  expect screen.playing.phase is :ready
+  expect screen.game.phase is :ready
   screen.session.resize(each((80, 24), (40, 10)))
   screen.press("Q")
   expect screen.session.has_quit()
@@ -167,18 +165,18 @@ test "with Caps Lock on, P pauses, R starts again and Q quits" {
 
 // Returns one game at each of its screens in turn.
 fn every_phase() -> List<Game> {
-  var playing = Game.new(3), games: List<Game> = [playing]
-  while playing.phase is not :tally {
-    if playing.phase is :rewinding {
-      playing.toggle_pause()
-    } else if playing.phase is :paused {
-      playing.go_on()
-      while playing.phase is :rewinding { playing.tick() }
+  var game = Game.new(3), games: List<Game> = [game]
+  while game.phase is not :tally {
+    if game.phase is :rewinding {
+      game.toggle_pause()
+    } else if game.phase is :paused {
+      game.go_on()
+      while game.phase is :rewinding { game.tick() }
     } else {
-      playing.go_on()
+      game.go_on()
     }
 
-    if playing.level_index == 0 or playing.phase is :tally { games.push(playing) }
+    if game.level_index == 0 or game.phase is :tally { games.push(game) }
   }
 
   games
@@ -188,14 +186,14 @@ test "on every screen, each capital does just what its small letter does" {
   size = each((80, 24), (40, 10))
   games = every_phase()
   expect games.size == 8
-  for playing in games {
+  for game in games {
     for letter in "abcdefghijklmnopqrstuvwxyz".chars {
-      var small = Screen { session: ui.Session.new(size), playing }
-      var capital = Screen { session: ui.Session.new(size), playing }
+      var small = Screen { session: ui.Session.new(size), game }
+      var capital = Screen { session: ui.Session.new(size), game }
       small.press("{letter}")
       capital.press("{letter}".upper_ascii())
       expect capital.session.has_quit() == small.session.has_quit()
-      expect capital.playing == small.playing
+      expect capital.game == small.game
     }
   }
 }
@@ -217,7 +215,7 @@ test "both eyes show all the way to each wall, and the cat gets behind a piece t
   screen.press(" ")
   expect screen.tags() == "B> A>> [<A]"
   screen.run_watching_eyes("a")
-  expect screen.playing.round.cat.x == 2.0
+  expect screen.game.round.cat.x == 2.0
 }
 
 test "no tag hides an eye at the start of the last vase" {
@@ -241,8 +239,8 @@ test "the top line says READY before the first move, and again after a retry" {
 }
 
 test "each screen's top line says what time is doing" {
-  signs = every_phase()
-    .map(playing => "{screens.draw(playing, 1).text().lines()[0].pad_end(80)[60..].trim()}")
+  signs =
+    every_phase().map(game => "{screens.draw(game, 1).text().lines()[0].pad_end(80)[60..].trim()}")
   expect signs == ["", "PLAY >", "READY", "<< REWIND", "PAUSED", "PLAY >", "", ""]
 }
 
@@ -251,7 +249,7 @@ test "the first card explains the marks, and the pat in mid-leap" {
   expect screen.text().contains(each("[ ]", "! !", "half the vase", "pat in mid-leap"))
 }
 
-fn Screen.of(take playing: Game) -> Screen { Screen { session: ui.Session.new((80, 24)), playing } }
+fn Screen.of(take game: Game) -> Screen { Screen { session: ui.Session.new((80, 24)), game } }
 
 fn Screen.line(edit self, row: Size) -> Text { @text().lines()[row].words().list().join(" ") }
 
@@ -266,17 +264,17 @@ test "the title shows the seed, and n leads by a card to the first night" {
 }
 
 test "n does nothing once a game has begun" {
-  for playing in every_phase()[1..] {
-    var screen = Screen.of(playing)
+  for game in every_phase()[1..] {
+    var screen = Screen.of(game)
     screen.press("n")
-    expect screen.playing == playing
+    expect screen.game == game
   }
 }
 
 test "the ordinary game scores as ever, shows no lives, and ends with its seed" {
   var screen = Screen.of(Game.new(24))
   for percent in [33, 25, 21, 18, 12] {
-    player.sit_through(edit screen.playing)
+    player.sit_through(edit screen.game)
     screen.press("\r")
     shown = screen.text().lower_ascii()
     expect shown.contains("saved {percent}%")
@@ -290,17 +288,17 @@ test "the ordinary game scores as ever, shows no lives, and ends with its seed" 
 test "the top and bottom lines tell of lost lives at once" {
   var screen = Screen.of(player.nine_lives(24))
   screen.press("\r\r\r")
-  while screen.playing.round.outcomes.is_empty() { screen.playing.tick() }
+  while screen.game.round.outcomes.is_empty() { screen.game.tick() }
   expect screen.line(0).ends_with("Lives 8 Points 0 << REWIND")
   expect screen.line(23).starts_with("Too late! A costs 1 life. ←")
 }
 
 test "on the fastest night, the cost of the last miss can still be read for over a second" {
-  var playing = player.nine_lives(24)
-  for _ in 0..24 { player.mend(edit playing) }
-  player.start_rewind(edit playing)
-  while playing.round.outcomes.size < 7 { playing.tick() }
-  var screen = Screen.of(playing)
+  var game = player.nine_lives(24)
+  for _ in 0..24 { player.mend(edit game) }
+  player.start_rewind(edit game)
+  while game.round.outcomes.size < 7 { game.tick() }
+  var screen = Screen.of(game)
   for _ in 0..40 {
     expect screen.line(23).starts_with("Too late! G costs 1 life.")
     screen.wait(1)
@@ -311,22 +309,22 @@ test "on the fastest night, the cost of the last miss can still be read for over
 }
 
 test "all through a run, r is offered just when it works" {
-  var playing = player.nine_lives(24), offers = Set<Bool>(), late_offers = Set<Bool>()
-  while playing.phase is not :title {
+  var game = player.nine_lives(24), offers = Set<Bool>(), late_offers = Set<Bool>()
+  while game.phase is not :title {
     for keys in ["", "p"] {
-      var screen = Screen.of(playing)
+      var screen = Screen.of(game)
       screen.press(keys)
-      (before, is_offered) = (copy screen.playing, screen.line(23).contains("r retry"))
+      (before, is_offered) = (copy screen.game, screen.line(23).contains("r retry"))
       screen.press("r")
-      expect is_offered == (screen.playing != before)
-      if playing.phase is :rewinding { offers.add(is_offered) }
-      if playing.phase is :closing_film(_) | :score { late_offers.add(is_offered) }
+      expect is_offered == (screen.game != before)
+      if game.phase is :rewinding { offers.add(is_offered) }
+      if game.phase is :closing_film(_) | :score { late_offers.add(is_offered) }
     }
 
-    if playing.phase is :rewinding {
-      for _ in 0..60 { playing.tick() }
+    if game.phase is :rewinding {
+      for _ in 0..60 { game.tick() }
     } else {
-      playing.go_on()
+      game.go_on()
     }
   }
 
@@ -337,7 +335,7 @@ test "a run's score card shows the sum, with clean paws only if they were" {
   (keys, sum) = each(("", "100 × night 1 × 2 = 200 points"), ("   ", "100 × night 1 = 100 points"))
   var screen = Screen.of(player.nine_lives(3))
   screen.press("\r\r{keys}")
-  player.mend(edit screen.playing)
+  player.mend(edit screen.game)
   screen.press("\r")
   expect screen.text().contains(sum) and screen.text().contains("Clean paws") == keys.is_empty()
 }
@@ -345,37 +343,37 @@ test "a run's score card shows the sum, with clean paws only if they were" {
 test "the top line fits all the way to a win, and only night 1 explains the marks" {
   var screen = Screen.of(player.nine_lives(24)), points = 0
   for number in 0..25 {
-    while screen.playing.phase is not :ready { screen.press("\r") }
+    while screen.game.phase is not :ready { screen.press("\r") }
     expect screen.text().contains("pat in mid-leap") == (number == 0)
-    while not screen.playing.round.is_hurrying() {
-      if player.next_move(screen.playing.round) is some(move) { screen.playing.play(move) }
-      screen.playing.tick()
+    while not screen.game.round.is_hurrying() {
+      if player.next_move(screen.game.round) is some(move) { screen.game.play(move) }
+      screen.game.tick()
     }
 
-    (night, title) = (number / 5 + 1, screen.playing.round.level.vase.title)
+    (night, title) = (number / 5 + 1, screen.game.round.level.vase.title)
     expect screen.line(0)
       == "Night {night} Vase {number % 5 + 1} of 5: {title} Lives 9 Points {points} <<<< REWIND"
-    player.mend(edit screen.playing)
+    player.mend(edit screen.game)
     points += 200 * night
   }
 
-  screen.playing.note_ranked(Best.new(), none)  // main would have recorded it by now.
+  screen.game.note_ranked(Best.new(), none)  // main would have recorded it by now.
   screen.press("\r\r")
   expect screen.text().contains("You won!") and screen.text().contains("You made 15000 points.")
 }
 
 // Stops as the last rewind ends, with 79 points.
 fn lost_run() -> Game {
-  var playing = player.nine_lives(24)
-  for _ in 0..3 { player.sit_through(edit playing) }
-  playing
+  var game = player.nine_lives(24)
+  for _ in 0..3 { player.sit_through(edit game) }
+  game
 }
 
 fn best_of(text: Str) -> Best { Best.decode(text) else panic("it's damaged") }
 
 test "the last screen lists the five below the vases, and marks this run but not its twin" {
   var screen = Screen { ..Screen.of(lost_run()), has_color: each(true, false) }
-  screen.playing.note_ranked(best_of("15000 25 4294967295\n500 4 2\n79 3 24\n79 3 24\n60 2 8"), 3)
+  screen.game.note_ranked(best_of("15000 25 4294967295\n500 4 2\n79 3 24\n79 3 24\n60 2 8"), 3)
   screen.press("\r\r")
   expect screen.line(12) == "33% 25% 21%"
   rows = ["1 15000 25 4294967295", "2 500 4 2", "3 79 3 24", "4 79 3 24 < this run", "5 60 2 8"]
@@ -387,7 +385,7 @@ test "the last screen lists the five below the vases, and marks this run but not
 
 test "a run that wasn't saved isn't listed, and doesn't become the best score" {
   var screen = Screen.of(lost_run())
-  screen.playing.note_unsaved(Entry { points: 79, vases: 3, seed: 24 }, "the disk is full")
+  screen.game.note_unsaved(Entry { points: 79, vases: 3, seed: 24 }, "the disk is full")
   screen.press("\r\r")
   expect screen.text().contains("You made 79 points. This run wasn't saved.")
   expect not screen.text().contains("Best")
@@ -397,7 +395,7 @@ test "a run that wasn't saved isn't listed, and doesn't become the best score" {
 
 // Starts the next rewind, pats nothing, and skips the film.
 fn Screen.idle_to_card(edit self) {
-  player.sit_through(edit @playing)
+  player.sit_through(edit @game)
   @press("\r")
 }
 
@@ -407,22 +405,22 @@ fn Screen.offers_retry(edit self) -> Bool { @line(23).contains("r retry for a li
 fn Screen.expect_no_retry(edit self) {
   for keys in ["", "\r"] {
     @press(keys)
-    before = copy @playing
+    before = copy @game
     @press("r")
-    expect @playing == before and not @line(23).contains("retry")
+    expect @game == before and not @line(23).contains("retry")
   }
 }
 
 test "r on a score card takes a life and that try's points, and the same accident is ready" {
   var screen = Screen.of(player.nine_lives(24))
   screen.press("\r\r")
-  (first_tags, dealt) = (screen.tags(), copy screen.playing.round)
+  (first_tags, dealt) = (screen.tags(), copy screen.game.round)
   screen.idle_to_card()
   expect screen.line(0).ends_with("Lives 7 Points 33")
   expect screen.line(23) == "Enter go on r retry for a life q quit"
   screen.press("r")
   expect screen.line(0) == "Night 1 Vase 1 of 5: The kitchen jug Lives 6 Points 0 READY"
-  expect screen.tags() == first_tags and screen.playing.round == dealt
+  expect screen.tags() == first_tags and screen.game.round == dealt
   screen.idle_to_card()
   expect screen.line(0).ends_with("Lives 4 Points 33")
   screen.press("\r")
@@ -431,19 +429,19 @@ test "r on a score card takes a life and that try's points, and the same acciden
 
 test "R works in the closing film, the new try can have clean paws, and a whole vase is final" {
   var screen = Screen.of(player.nine_lives(24))
-  player.sit_through(edit screen.playing)
+  player.sit_through(edit screen.game)
   expect screen.offers_retry()
   screen.press("R")
   expect screen.line(0).ends_with("Lives 6 Points 0 READY")
-  player.mend(edit screen.playing)
+  player.mend(edit screen.game)
   screen.expect_no_retry()
   expect screen.line(0).ends_with("Lives 7 Points 200")
 }
 
 test "the closing film's offer fits beside each of its captions" {
   var screen = Screen.of(player.nine_lives(24))
-  for _ in 0..20 { player.mend(edit screen.playing) }  // Night 5 is quick to reach its film.
-  player.sit_through(edit screen.playing)
+  for _ in 0..20 { player.mend(edit screen.game) }  // Night 5 is quick to reach its film.
+  player.sit_through(edit screen.game)
   for caption in ["Too late! F costs 1 life.", "The accident, as you repaired it."] {
     expect screen.line(23) == "{caption} Enter skip r retry for a life q quit"
     screen.wait(45)
@@ -458,7 +456,7 @@ test "each retry costs one life, on the card or in the rewind, and leaves nothin
   screen.idle_to_card()
   screen.press(each("r", "rrr"))  // A key that's held down pays once.
   expect screen.line(0).ends_with("Lives 2 Points 0 READY")
-  expect screen.playing.unrecorded_run() is none
+  expect screen.game.unrecorded_run() is none
 }
 
 test "the last life buys no retry in the film or on the card" {
@@ -468,7 +466,7 @@ test "the last life buys no retry in the film or on the card" {
     screen.press("r")
   }
 
-  player.sit_through(edit screen.playing)
+  player.sit_through(edit screen.game)
   screen.expect_no_retry()
   expect screen.line(0).ends_with("Lives 1 Points 33")
 }
@@ -480,7 +478,7 @@ test "a retry keeps the earlier vase's points, and the last screen has the retri
   screen.press("r")
   expect screen.line(0).starts_with("Night 1 Vase 2 of 5")
   expect screen.line(0).ends_with("Lives 3 Points 33 READY")
-  player.sit_through(edit screen.playing)
+  player.sit_through(edit screen.game)
   screen.expect_no_retry()
   expect screen.line(0).ends_with("Lives 0 Points 58")
   screen.press("\r")
@@ -489,13 +487,13 @@ test "a retry keeps the earlier vase's points, and the last screen has the retri
 
 test "a retry of a night's last vase stays in that night" {
   var screen = Screen.of(player.nine_lives(24))
-  for _ in 0..4 { player.mend(edit screen.playing) }
+  for _ in 0..4 { player.mend(edit screen.game) }
   screen.idle_to_card()
   expect screen.line(0).ends_with("Lives 2 Points 812")
   screen.press("r")
   expect screen.line(0).starts_with("Night 1 Vase 5 of 5")
   expect screen.line(0).ends_with("Lives 1 Points 800 READY")
-  player.mend(edit screen.playing)
+  player.mend(edit screen.game)
   expect screen.line(0).ends_with("Lives 2 Points 1000 PLAY >")
   screen.press("\r\r")
   expect screen.line(0).starts_with("Night 2 Vase 1 of 5")
@@ -504,14 +502,14 @@ test "a retry of a night's last vase stays in that night" {
 test "in the ordinary game, r on a score card is free, whether or not the vase is whole" {
   var screen = Screen.of(Game.new(24))
   if each(true, false) {
-    player.mend(edit screen.playing)
+    player.mend(edit screen.game)
   } else {
-    player.sit_through(edit screen.playing)
+    player.sit_through(edit screen.game)
   }
 
   expect screen.line(23).ends_with("Enter skip q quit")
   screen.press("\r")
   expect screen.line(23) == "Enter go on r retry q quit"
   screen.press("r")
-  expect screen.playing == player.ready_game(0, seed: 24)
+  expect screen.game == player.ready_game(0, seed: 24)
 }

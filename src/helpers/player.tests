@@ -8,54 +8,52 @@ import ../round { Move, Round }
 
 // Sits through the earlier vases, and stops before this one's first move.
 pub fn ready_game(index: LevelIndex, seed: u32) -> Game {
-  var playing = Game.new(seed)
-  while playing.level_index < index or playing.phase is not :ready {
-    if playing.phase is :rewinding { playing.tick() } else { playing.go_on() }
+  var game = Game.new(seed)
+  while game.level_index < index or game.phase is not :ready {
+    if game.phase is :rewinding { game.tick() } else { game.go_on() }
   }
 
-  playing
+  game
 }
 
 // Stops at the card that begins a run.
 pub fn nine_lives(seed: u32) -> Game {
-  var playing = Game.new(seed)
-  playing.choose_nine_lives()
-  playing
+  var game = Game.new(seed)
+  game.choose_nine_lives()
+  game
 }
 
-pub fn start_rewind(edit playing: Game) {
-  while playing.phase is not :rewinding { playing.go_on() }
+pub fn start_rewind(edit game: Game) {
+  while game.phase is not :rewinding { game.go_on() }
 }
 
 // Goes on to the next rewind, and lets it end without a move.
-pub fn sit_through(edit playing: Game) {
-  start_rewind(edit playing)
-  while playing.phase is :rewinding { playing.tick() }
+pub fn sit_through(edit game: Game) {
+  start_rewind(edit game)
+  while game.phase is :rewinding { game.tick() }
 }
 
 // Goes on to the next rewind, and plays it to its end with a key at every tick.
-pub fn mend(edit playing: Game) {
-  start_rewind(edit playing)
-  while playing.phase is :rewinding {
-    if next_move(playing.round) is some(move) { playing.play(move) }
-    playing.tick()
+pub fn mend(edit game: Game) {
+  start_rewind(edit game)
+  while game.phase is :rewinding {
+    if next_move(game.round) is some(move) { game.play(move) }
+    game.tick()
   }
 }
 
 // Goes for the most urgent piece that's off course, gets behind it and pats it.
-pub fn next_move(playing: Round) -> Move? {
-  pieces = playing.loose_pieces()
-  piece = try pieces.last_where(loose => playing.drift(loose) != 0)
-  if playing.target() is some(near) and playing.drift(near) * playing.cat.facing.sign < 0 {
-    return :pat
-  }
+pub fn next_move(round: Round) -> Move? {
+  pieces = round.loose_pieces()
+  piece = try pieces.last_where(loose => round.drift(loose) != 0)
+  if round.target() is some(near) and round.drift(near) * round.cat.facing.sign < 0 { return :pat }
 
-  push: Side = if playing.drift(piece) < 0 { :right } else { :left }
-  ahead = (playing.pose(piece).at.x - playing.cat.x) * F64(push.sign)
+  push: Side = if round.drift(piece) < 0 { :right } else { :left }
+  ahead = (round.pose(piece).at.x - round.cat.x) * F64(push.sign)
   back: Side = if push is :right { :left } else { :right }
 
   // Turning around takes a step, so it goes a little past the piece first.
-  if playing.cat.facing == back {
+  if round.cat.facing == back {
     return :dart(if ahead < 2.0 { back } else { push })
   }
 
@@ -79,12 +77,12 @@ pub fn mashed_keys(seed: u32) -> List<Move> {
 // Mashes keys through a round, and stops to look every few ticks.
 pub fn watch_mashed(index: LevelIndex, seed: u32, night: Night = 1, look: fn(Round)) {
   var rng = random.new(seed)
-  var playing = Round.new(levels[index].on_night(night), edit rng)
+  var round = Round.new(levels[index].on_night(night), edit rng)
   for ticks, move in mashed_keys(seed) {
-    if playing.is_over() { return }
-    has_sparks = playing.outcomes.any(outcome => outcome.age < 12)
-    if ticks % 11 == 0 or (has_sparks and ticks % 2 == 0) { look(playing) }
-    playing.play(move)
-    playing.tick()
+    if round.is_over() { return }
+    has_sparks = round.outcomes.any(outcome => outcome.age < 12)
+    if ticks % 11 == 0 or (has_sparks and ticks % 2 == 0) { look(round) }
+    round.play(move)
+    round.tick()
   }
 }
