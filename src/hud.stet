@@ -1,13 +1,12 @@
 // The rows of text above and below the room.
 import extra/tui { Frame, Style }
 import ./course
-import ./picture { ink }
+import ./palette { bad, badge, good, text_style }
 import ./round { Round }
-import ./scene { bad, badge, good, night }
 import ./shape { nearest }
 
-const bright = ink(0xf0e6d2, on: night)
-const muted = ink(0x9aa0b8, on: night)
+const bright = text_style(0xf0e6d2)
+const muted = text_style(0x9aa0b8)
 
 const news_ticks = 45
 
@@ -25,9 +24,9 @@ pub fn put_timeline(edit frame: Frame, row: Int, round: Round, time: F64) {
   for broken in 0..round.level.break_count {
     (letter, color) = badge(broken, round.level.break_count)
     (text, style) = match round.outcomes.first_where(outcome => outcome.broken == broken) {
-      none => (" {letter} ", Style { ..ink(color, on: night), reverse: true })
-      some(outcome) if outcome.lost is none => (" {letter}✓", ink(good, on: night))
-      some(_) => (" {letter}✗", ink(bad, on: night))
+      none => (" {letter} ", Style { ..text_style(color), reverse: true })
+      some(outcome) if outcome.lost is none => (" {letter}✓", text_style(good))
+      some(_) => (" {letter}✗", text_style(bad))
     }
 
     // The moment is at the badge's right end, so it comes just as the dot gets there.

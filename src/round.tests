@@ -1,6 +1,7 @@
 import ./helpers/player
 import ./helpers/sight { Sight, Tag }
 import ./level { LevelIndex, levels }
+import ./palette
 import ./repair { Fate }
 import ./scene
 
@@ -401,7 +402,7 @@ fn expect_true_marks(round: Round) {
   expect patted.has_fumbled == marked.any(tag => tag.text.starts_with("!"))
   for piece in hit {
     tag = marked[0]
-    expect tag.letter == scene.badge(parent(piece), round.level.break_count).0
+    expect tag.letter == palette.badge(parent(piece), round.level.break_count).0
     expect tag.pats == -round.drift(piece)
     expect (F64(tag.at.x) - round.seen_middle(piece).x).abs() <= F64(tag.text.char_count())
     expect tag.text.starts_with("[") == (patted.drift(piece).abs() == tag.pats.abs() - 1)

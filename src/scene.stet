@@ -8,28 +8,18 @@ import ./cat { Cat, Side }
 import ./course
 import ./film
 import ./level { levels }
-import ./picture { Picture, ink }
+import ./palette { bad, badge, good, text_style }
+import ./picture { Picture }
 import ./repair { Repair }
 import ./room
 import ./round { Outcome, Round }
 import ./shape { Pixel, nearest, neighbors }
 import ./vase { Cell, Rgb }
 
-pub const night: Rgb = 0x0d0f1a
-pub const good: Rgb = 0x7ee787
-pub const bad: Rgb = 0xff6b6b
-
 const spark_color: Rgb = 0xfff2a8
 const course_color: Rgb = 0x46557f
 const lost_color: Rgb = 0x484452
 const hole_edge: Rgb = 0x5e4c52
-const break_colors: [Rgb; 4] = [0xffd75f, 0xff87d7, 0x5fd7ff, 0xd0d0d0]
-
-// Breaks are lettered in the order that the cat comes to them. Returns a letter and its color.
-pub fn badge(broken: Piece, break_count: Size) -> (Char, Rgb) {
-  turn = break_count - 1 - broken
-  (Char(u8('A' + turn)), break_colors[turn % break_colors.size])
-}
 
 // The accident at one time of the film, with whatever holes the vase has so far.
 pub fn forward(round: Round, time: F64) -> Picture {
@@ -71,7 +61,7 @@ pub fn collection(finished: [Repair]) -> Picture {
     draw_piece(edit picture, intact.filter(pixel => not mending.is_hole(pixel.cell)), cells)
 
     percent = mending.percent_saved()
-    style = ink(if percent == 100 { good } else { bad }, on: night)
+    style = text_style(if percent == 100 { good } else { bad })
     picture.label(left + vase.width / 2, room.shelf_y + 1, " {percent}% ", style)
   }
 
@@ -160,11 +150,7 @@ fn draw_outline(edit picture: Picture, pixels: [Pixel], color: Rgb, over: [Pixel
 fn tag(edit picture: Picture, round: Round, piece: Piece, pixels: [Pixel], is_target: Bool) {
   (letter, color) = badge(parent(piece), round.level.break_count)
   drift = round.drift(piece)
-  style = if drift == 0 {
-    ink(good, on: night)
-  } else {
-    Style { ..ink(color, on: night), reverse: true }
-  }
+  style = if drift == 0 { text_style(good) } else { Style { ..text_style(color), reverse: true } }
 
   top = pixels.map(pixel => pixel.y).min() else panic("a piece has at least one shard")
   middle = round.middle(piece, round.pose(piece))
@@ -185,4 +171,3 @@ fn tag_text(letter: Char, drift: Int) -> Text {
 }
 
 expect tag_text('A', -2) == "A>>" and tag_text('B', 1) == "<B" and tag_text('C', 0) == "C✓"
-expect badge(2, 3).0 == 'A' and badge(0, 3).0 == 'C'
