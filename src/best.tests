@@ -1,6 +1,7 @@
-const five = "900 6 1\n500 4 2\n79 3 7\n60 2 8\n33 1 9\n"
+// A full scores file. Other modules' tests use this and `decoded` too.
+pub const five = "900 6 1\n500 4 2\n79 3 7\n60 2 8\n33 1 9\n"
 
-fn decoded(text: Str) -> Best { Best.decode(text) else panic("it's damaged") }
+pub fn decoded(text: Str) -> Best { Best.decode(text) else panic("it's damaged") }
 
 test "a run that only ties the fifth isn't kept, and a better one goes behind its equals" {
   var best = decoded(five)

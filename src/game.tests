@@ -14,15 +14,15 @@ fn Game.play_well(edit self) {
   }
 }
 
-fn ready_game() -> Game {
+test "the opening film ends by itself, just as if it had been skipped" {
   var game = Game.new(7)
   game.go_on()
   game.watch()
-  game
+  expect game == player.ready_game(0, seed: 7)
 }
 
 test "time waits for the first move, and stops again in a pause" {
-  var game = ready_game()
+  var game = player.ready_game(0, seed: 7)
   start = game.round.time()
   game.tick()
   expect game.phase is :ready and game.round.time() == start
@@ -36,7 +36,7 @@ test "time waits for the first move, and stops again in a pause" {
 }
 
 test "a move ends a pause" {
-  var game = ready_game()
+  var game = player.ready_game(0, seed: 7)
   game.go_on()
   game.toggle_pause()
   game.play(:pat)
@@ -44,7 +44,7 @@ test "a move ends a pause" {
 }
 
 test "a round closes with the film, which a late pat doesn't skip" {
-  var game = ready_game()
+  var game = player.ready_game(0, seed: 7)
   game.play_well()
   game.play(:pat)
   expect game.phase is :closing_film(_)
@@ -53,15 +53,15 @@ test "a round closes with the film, which a late pat doesn't skip" {
 }
 
 test "a retry is the same accident from the start" {
-  var game = ready_game()
+  var game = player.ready_game(0, seed: 7)
   game.go_on()
   game.watch()
   game.retry()
-  expect game == ready_game()
+  expect game == player.ready_game(0, seed: 7)
 }
 
 test "the tally has each vase as it was left, and a new game follows it" {
-  var game = ready_game()
+  var game = player.ready_game(0, seed: 7)
   for index in 0..levels.size {
     expect game.phase is :ready and game.round.level == levels[index]
     if index == 2 { game.go_on() } else { game.play_well() }
@@ -304,7 +304,7 @@ test "clean paws on all 25 vases win with 15000 points, and a retry changes no a
     for index in 0..5 {
       player.start_rewind(edit game)
       expect game.night == night and game.level_index == index and game.finished.size == index
-      if night == 1 { expect game.round == player.ready_game(index, 24).round }
+      if night == 1 { expect game.round == player.round_in_game(index, 24) }
       dealt = game.round
       game.retry()
       expect game.round == dealt

@@ -1,11 +1,4 @@
-import random
 import ./helpers/player
-import ./level { levels }
-
-fn first_round() -> Round {
-  var rng = random.new(1)
-  Round.new(levels[0], edit rng)
-}
 
 fn timeline(round: Round) -> Text {
   var frame = Frame.new((30, 1))
@@ -14,12 +7,12 @@ fn timeline(round: Round) -> Text {
 }
 
 test "a round starts at the right of the timeline, with A the first break to come" {
-  expect timeline(first_round()) == "━━ B ━━ A ━━━━━━━━━━━━━━━━━●"
-  expect advice(first_round()) == "The A pieces must meet next."
+  expect timeline(player.lone_round(0, seed: 1)) == "━━ B ━━ A ━━━━━━━━━━━━━━━━━●"
+  expect advice(player.lone_round(0, seed: 1)) == "The A pieces must meet next."
 }
 
 test "a miss is reported for a while, and stays on the timeline" {
-  var round = first_round()
+  var round = player.lone_round(0, seed: 1)
   while round.outcomes.is_empty() { round.tick() }
   expect advice(round) == "Too late! A leaves a hole."
   for _ in 0..news_ticks { round.tick() }
@@ -27,7 +20,7 @@ test "a miss is reported for a while, and stays on the timeline" {
 }
 
 test "a mended break is reported" {
-  var round = first_round()
+  var round = player.lone_round(0, seed: 1)
   while round.outcomes.is_empty() {
     if player.next_move(round) is some(move) { round.play(move) }
     round.tick()
@@ -37,7 +30,7 @@ test "a mended break is reported" {
 }
 
 test "in a run, a join just after a miss doesn't hide what that cost" {
-  var round = player.ready_game(4, seed: 3).round
+  var round = player.round_in_game(4, seed: 3)
   for move in player.mashed_keys(3)[..1009] {
     round.play(move)
     round.tick()

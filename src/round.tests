@@ -1,14 +1,9 @@
-import ./helpers/player
+import ./helpers/player { lone_round, round_in_game }
 import ./helpers/sight { Sight, Tag }
 import ./level { LevelIndex, levels }
 import ./palette
 import ./repair { Fate }
 import ./scene
-
-fn round_of(index: LevelIndex, seed: u32) -> Round {
-  var rng = random.new(seed)
-  Round.new(levels[index], edit rng)
-}
 
 // Plays to the end, keeping every piece on course but the neglected ones.
 fn Round.play_neglecting(edit self, neglected: [Piece]) {
@@ -24,7 +19,7 @@ fn Round.tick_neglecting(edit self, neglected: [Piece]) {
 }
 
 test "if every piece is on course, a whole vase lands on the shelf" (index: LevelIndex, seed: u32) {
-  var round = round_of(index, seed)
+  var round = lone_round(index, seed)
   round.play_neglecting([])
   expect round.loose_pieces() == [whole_vase]
   pixels = round.pixels(whole_vase, round.pose(whole_vase))
@@ -37,7 +32,7 @@ test "a neglected piece is the only hole, unless it meets its mate anyway" (
   seed: u32,
   choice: u8,
 ) {
-  var round = round_of(index, seed)
+  var round = lone_round(index, seed)
   neglected: Piece = 1 + Int(choice) % (2 * round.level.break_count)
 
   // This checks at each tick that it joins only if it's seen to meet.
@@ -51,13 +46,13 @@ test "a neglected piece is the only hole, unless it meets its mate anyway" (
 
 test "a piece that's a pat off course joins its mate if it grazes it, and is lost if it doesn't" {
   (neglected, fate) = each((2, Fate.merged), (7, Fate.lost))
-  var round = round_of(4, 0)
+  var round = lone_round(4, 0)
   round.play_neglecting([neglected])
   expect round.drift(neglected).abs() == 1 and round.repair.fates[neglected] == fate
 }
 
 test "left alone, every break is missed just at its moment" (index: LevelIndex, seed: u32) {
-  var round = round_of(index, seed)
+  var round = lone_round(index, seed)
   while not round.is_over() {
     before = round.repair.fates
     round.tick()
@@ -79,19 +74,19 @@ test "left alone, every break is missed just at its moment" (index: LevelIndex, 
 test "pieces that meet by a lucky ricochet join, so such an accident isn't played" {
   var rng = random.new(193)
   var round = Round.deal(levels[4], edit rng)
-  expect round != round_of(4, 193)
+  expect round != lone_round(4, 193)
   while round.time() > 3.0 { round.tick() }
   expect round.repair.fates[3] is :merged and round.repair.fates[4] is :merged
 }
 
 test "once the cat has mended one break, the next may join by luck" {
-  var round = round_of(0, 23)
+  var round = lone_round(0, 23)
   round.play_neglecting([1, 2])
   expect round.repair.percent_saved() == 100
 }
 
 test "time hurries only while every piece is on course" {
-  var round = round_of(0, 1)
+  var round = lone_round(0, 1)
   start = round.clock
   round.tick()
   expect round.clock == start - 1
@@ -101,7 +96,7 @@ test "time hurries only while every piece is on course" {
 }
 
 test "no tick hurries past an instant at which a piece needs a pat" (index: LevelIndex, seed: u32) {
-  var round = round_of(index, seed)
+  var round = lone_round(index, seed)
   while not round.is_over() {
     for piece in round.loose_pieces() {
       round.strays[piece] = Stray { drift: 0, offset: drift_offset(0) }
@@ -117,7 +112,7 @@ test "no tick hurries past an instant at which a piece needs a pat" (index: Leve
 }
 
 test "the hurry ends with the join that leaves something to pat" {
-  var round = round_of(0, 1)
+  var round = lone_round(0, 1)
   round.put_together(3, 4, round.true_pose(1).at.x)
   for piece in round.loose_pieces() {
     // They meet once they've slid for a tick.
@@ -141,7 +136,7 @@ fn Round.put_together(edit self, a: Piece, b: Piece, x: F64) {
 }
 
 test "matching pieces join as soon as they meet, and others pass through each other" {
-  var round = round_of(0, 1)
+  var round = lone_round(0, 1)
   round.put_together(2, 3, round.pose(2).at.x)
   round.tick()
   expect round.loose_pieces() == [2, 3, 4]
@@ -194,7 +189,7 @@ test "matching pieces join exactly when they're seen to meet" (
   seed: u32,
   ticks_per_key: SloppyPace,
 ) {
-  var round = round_of(index, seed)
+  var round = lone_round(index, seed)
   while not round.is_over() {
     if player.next_move(round) is some(move) { round.play(move) }
     for _ in 0..ticks_per_key { round.tick_watching() }
@@ -202,7 +197,7 @@ test "matching pieces join exactly when they're seen to meet" (
 }
 
 test "a pat's hop doesn't bring mates together without joining them" {
-  var round = round_of(4, 0), have_met = false
+  var round = lone_round(4, 0), have_met = false
   for move in player.mashed_keys(0) {
     round.play(move)
     are_loose = round.repair.is_loose(3) and round.repair.is_loose(4)
@@ -215,7 +210,7 @@ test "a pat's hop doesn't bring mates together without joining them" {
 }
 
 test "a piece that's held at any spot around its mate joins it only where they meet" {
-  start = round_of(each(0, 4), 1)
+  start = lone_round(each(0, 4), 1)
   (a, b) = halves(start.level.break_count - 1)
   for x in -18..=18 {
     for y in -30..=4 {
@@ -239,7 +234,7 @@ fn Round.line_up(edit self, piece: Piece, side: Side) {
 fn Round.drifts(self) -> List<Int> { @strays.map(stray => stray.drift) }
 
 test "a pat moves one piece one step, the way that the cat is facing" {
-  var round = round_of(0, 1), expected = round.drifts()
+  var round = lone_round(0, 1), expected = round.drifts()
   side = each(Side.all)
   round.line_up(2, side)
   round.pat()
@@ -271,11 +266,11 @@ test "a pat in the last ticks before a moment saves the piece" (
   ticks_left: LastTicks,
 ) {
   late: Piece = 1 + Int(choice) % (2 * levels[index].break_count)
-  expect_late_save(round_of(index, seed), late, ticks_left)
+  expect_late_save(lone_round(index, seed), late, ticks_left)
 }
 
 test "late pats save a piece that's barely in reach from the floor" {
-  expect_late_save(round_of(3, 130), late: 2, ticks_left: 2)
+  expect_late_save(lone_round(3, 130), late: 2, ticks_left: 2)
 }
 
 fn expect_late_save(take round: Round, late: Piece, ticks_left: LastTicks) {
@@ -291,7 +286,7 @@ fn expect_late_save(take round: Round, late: Piece, ticks_left: LastTicks) {
 test "a pat in the very last tick counts while the piece is still far off, and the next doesn't" {
   (ticks_left, fate) = each((1, Fate.merged), (0, Fate.lost))
   (late, drift) = each((5, 3), (7, 1), (14, 3))
-  var round = round_of(4, 0)
+  var round = lone_round(4, 0)
   while round.clock > parent(late) * round.level.beat_ticks + ticks_left {
     round.tick_neglecting([late])
   }
@@ -304,7 +299,7 @@ test "a pat in the very last tick counts while the piece is still far off, and t
 }
 
 test "a pat doesn't slam down a piece that has just joined high in the air" {
-  var round = round_of(4, 3)
+  var round = lone_round(4, 3)
   for move in player.mashed_keys(3) {
     target = round.target()
     var untouched = copy round
@@ -333,14 +328,12 @@ test "at any height, a pat lifts a piece a little, and it settles again" (height
 }
 
 test "a pat misses a piece that's overhead" {
-  var round = round_of(0, 1)
+  var round = lone_round(0, 1)
   round.line_up(2, :right)
   round.strays[2].offset.y = -20.0
   round.pat()
-  expect round.drifts() == round_of(0, 1).drifts()
+  expect round.drifts() == lone_round(0, 1).drifts()
 }
-
-fn round_in_game(index: LevelIndex, seed: u32) -> Round { player.ready_game(index, seed).round }
 
 test "a pat can knock a piece off its course" {
   var round = round_in_game(0, 3)
@@ -363,7 +356,7 @@ test "a pat that doesn't help is a fumble, even once the vase is whole" {
 }
 
 test "a pat into a wall is a fumble, though the piece stays where it is" {
-  var round = round_of(0, 1)
+  var round = lone_round(0, 1)
   round.line_up(2, each(Side.all))
   for _ in 0..100 { round.pat() }
   before = round.drifts()
@@ -410,7 +403,7 @@ fn expect_true_marks(round: Round) {
 }
 
 test "a hole can't be patted" {
-  var round = round_of(3, 12)
+  var round = lone_round(3, 12)
   while not round.repair.is_loose(1) { round.tick() }
   round.cat = Cat.new(20.0)
   intact = round.accident.shapes[1].placed(round.pose(1))
@@ -424,7 +417,7 @@ test "a hole can't be patted" {
 }
 
 test "in a crowd, a pat goes to the piece that it helps" {
-  var round = round_of(0, 1)
+  var round = lone_round(0, 1)
   round.put_together(2, 3, round.pose(2).at.x)
   round.strays[2].drift = -1
   round.strays[3].drift = 1
@@ -436,7 +429,7 @@ test "in a crowd, a pat goes to the piece that it helps" {
 
 test "of two pieces that a pat would help, it goes to the nearer" {
   (near, far) = each((2, 3), (3, 2))
-  var round = round_of(0, 1)
+  var round = lone_round(0, 1)
   round.put_together(2, 3, 40.0)
   round.strays[far].offset.x += each(-3.0, 3.0)
   for piece in round.loose_pieces() { round.strays[piece].drift = -1 }
@@ -445,14 +438,14 @@ test "of two pieces that a pat would help, it goes to the nearer" {
 }
 
 test "a piece can't be patted through a wall" {
-  var round = round_of(0, 1)
+  var round = lone_round(0, 1)
   round.line_up(2, each(Side.all))
   for _ in 0..100 { round.pat() }
   expect 0.0 < round.true_pose(2).at.x + drift_offset(round.drift(2)).x < F64(room.width)
 }
 
 test "the piece that's left after a miss stays where it was" {
-  var round = round_of(0, 1)
+  var round = lone_round(0, 1)
   while round.clock > round.level.beat_ticks + 1 { round.tick() }
   before = copy round
   round.tick()
@@ -463,7 +456,7 @@ test "the piece that's left after a miss stays where it was" {
 fn Round.seen_middle(self, piece: Piece) -> Point { sight.middle_of(@pixels(piece, @pose(piece))) }
 
 test "a piece with holes can be patted back from a wall" {
-  var round = round_of(3, 12)
+  var round = lone_round(3, 12)
   while not round.repair.is_loose(1) { round.tick() }
   round.pin_to_wall(1, :right)
   expect round.target() == 1
@@ -493,7 +486,7 @@ test "a piece that has lost all but its top is in the air, and a leap reaches it
 }
 
 fn expect_well_placed(index: LevelIndex, seed: u32) {
-  var round = round_of(index, seed), rng = random.new(seed)
+  var round = lone_round(index, seed), rng = random.new(seed)
   for broken in reverse 0..round.level.break_count {
     round.clock = broken * round.level.beat_ticks
     (a, b) = halves(broken)
@@ -527,7 +520,7 @@ test "the cat can get behind a piece that's against a wall" {
 }
 
 fn percent_at_pace(index: LevelIndex, seed: u32, ticks_per_key: Size) -> Int {
-  var round = round_of(index, seed)
+  var round = lone_round(index, seed)
   while not round.is_over() {
     if player.next_move(round) is some(move) { round.play(move) }
     for _ in 0..ticks_per_key { round.tick() }
@@ -540,7 +533,7 @@ test "whatever the cat does, each cell is in one piece, and no break outlasts it
   index: LevelIndex,
   seed: u32,
 ) {
-  var round = round_of(index, seed)
+  var round = lone_round(index, seed)
   for moves in player.mashed_keys(seed).chunks(15) {
     for move in moves {
       round.play(move)

@@ -5,7 +5,7 @@ import tasks
 import unix
 import extra/tui
 import server/scenarios { HostProcess, main_host, read_file, start_command, wait, write_file }
-import ./best { Entry }
+import ./best { Entry, five }
 import ./game { Game }
 import ./helpers/player
 import ./main
@@ -135,7 +135,6 @@ fn warning(points: Int, vases: Int, seed: Int, reason: Str) -> Text {
 }
 
 const damaged = "the scores file is damaged"
-const five = "900 6 1\n500 4 2\n79 3 7\n60 2 8\n33 1 9\n"
 
 test "a run goes in the named file or the usual one, and is the next game's best" with scenarios {
   set_time_limit(120s)

@@ -1,12 +1,10 @@
-import random
 import ./helpers/player
 import ./helpers/sight { Sight }
 import ./level { LevelIndex }
 
 test "all through a round, every loose piece's tag can be read" {
   index: LevelIndex = each(0, 4)
-  var rng = random.new(each(0..3))
-  var round = Round.new(levels[index], edit rng)
+  var round = player.lone_round(index, seed: u32(each(0..3)))
   while not round.is_over() {
     screen = backward(round).to_frame(1).text()
     tags = round.loose_pieces().filter(piece => piece != whole_vase).map(piece => {
@@ -24,8 +22,7 @@ test "all through a round, every loose piece's tag can be read" {
 }
 
 test "a piece with holes has its tag over what's left of it" {
-  var rng = random.new(12)
-  var round = Round.new(levels[3], edit rng)
+  var round = player.lone_round(3, seed: 12)
   while not round.repair.is_loose(1) { round.tick() }
   pixels = round.pixels(1, round.pose(1))
   expect Sight.of(backward(round)).tags().any(label => {
@@ -35,8 +32,7 @@ test "a piece with holes has its tag over what's left of it" {
 
 test "the closing film differs from the opening one only if something was missed" {
   does_play = each(true, false)
-  var rng = random.new(1)
-  var round = Round.new(levels[1], edit rng)
+  var round = player.lone_round(1, seed: 1)
   time = each(film.start_time, -0.1, 1.5)
   opening = forward(round, time)
   while not round.is_over() {

@@ -1,11 +1,11 @@
 import file_details
 import system { FakeDisk, FakeEnv }
 import tasks
+import ./best { five }
 
 with Env = FakeEnv.new(), Fs, Disk, FileInfo, FileControl = FakeDisk.new()
 
 const idle_run = Entry { points: 79, vases: 3, seed: 24 }
-const five = "900 6 1\n500 4 2\n79 3 7\n60 2 8\n33 1 9\n"
 const five_with_idle_run = "900 6 1\n500 4 2\n79 3 7\n79 3 24\n60 2 8\n"
 
 fn file() -> ScoreFile { :named("scores") }

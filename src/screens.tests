@@ -347,7 +347,7 @@ test "with no color, the cat is apart from the pieces whatever it does" (
 }
 
 test "with no color, the cat is apart from the vase that it pushes" {
-  played = player.ready_game(each(0..5), seed: 3).round
+  played = player.round_in_game(each(0..5), seed: 3)
   for ticks in 40..60 {
     expect_cat_apart(scene.forward(played, film.time_after(ticks)), played)
   }

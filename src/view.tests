@@ -1,5 +1,5 @@
 // A Session runs the view with no terminal.
-import ./best { Best, Entry }
+import ./best { Best, Entry, decoded }
 import ./helpers/player
 import ./helpers/sight { Sight }
 import ./level { LevelIndex }
@@ -369,11 +369,9 @@ fn lost_run() -> Game {
   game
 }
 
-fn best_of(text: Str) -> Best { Best.decode(text) else panic("it's damaged") }
-
 test "the last screen lists the five below the vases, and marks this run but not its twin" {
   var screen = Screen { ..Screen.of(lost_run()), has_color: each(true, false) }
-  screen.game.note_ranked(best_of("15000 25 4294967295\n500 4 2\n79 3 24\n79 3 24\n60 2 8"), 3)
+  screen.game.note_ranked(decoded("15000 25 4294967295\n500 4 2\n79 3 24\n79 3 24\n60 2 8"), 3)
   screen.press("\r\r")
   expect screen.line(12) == "33% 25% 21%"
   rows = ["1 15000 25 4294967295", "2 500 4 2", "3 79 3 24", "4 79 3 24 < this run", "5 60 2 8"]

@@ -6,6 +6,16 @@ import ../game { Game }
 import ../level { LevelIndex, Night, levels }
 import ../round { Move, Round }
 
+// Deals a round straight from the seed. A game mixes the night and the vase into its seed, so after
+// its first vase it has other accidents than these. A fixed case can't swap one for the other.
+pub fn lone_round(index: LevelIndex, seed: u32, night: Night = 1) -> Round {
+  var rng = random.new(seed)
+  Round.new(levels[index].on_night(night), edit rng)
+}
+
+// Returns the round that the ordinary game deals with this seed.
+pub fn round_in_game(index: LevelIndex, seed: u32) -> Round { ready_game(index, seed).round }
+
 // Sits through the earlier vases, and stops before this one's first move.
 pub fn ready_game(index: LevelIndex, seed: u32) -> Game {
   var game = Game.new(seed)
@@ -76,8 +86,7 @@ pub fn mashed_keys(seed: u32) -> List<Move> {
 
 // Mashes keys through a round, and stops to look every few ticks.
 pub fn watch_mashed(index: LevelIndex, seed: u32, night: Night = 1, look: fn(Round)) {
-  var rng = random.new(seed)
-  var round = Round.new(levels[index].on_night(night), edit rng)
+  var round = lone_round(index, seed, night)
   for ticks, move in mashed_keys(seed) {
     if round.is_over() { return }
     has_sparks = round.outcomes.any(outcome => outcome.age < 12)
