@@ -7,13 +7,6 @@ fn Game.watch(edit self) {
   while @is_moving() { @tick() }
 }
 
-fn Game.play_well(edit self) {
-  while @phase is :ready | :rewinding {
-    if player.next_move(@round) is some(move) { @play(move) }
-    for _ in 0..6 { @tick() }
-  }
-}
-
 test "the opening film ends by itself, just as if it had been skipped" {
   var game = Game.new(7)
   game.go_on()
@@ -45,7 +38,8 @@ test "a move ends a pause" {
 
 test "a round closes with the film, which a late pat doesn't skip" {
   var game = player.ready_game(0, seed: 7)
-  game.play_well()
+  player.mend(edit game, ticks_per_key: 6)
+  for _ in 0..each(0..6) { game.tick() }
   game.play(:pat)
   expect game.phase is :closing_film(_)
   game.watch()
@@ -64,7 +58,7 @@ test "the tally has each vase as it was left, and a new game follows it" {
   var game = player.ready_game(0, seed: 7)
   for index in 0..levels.size {
     expect game.phase is :ready and game.round.level == levels[index]
-    if index == 2 { game.go_on() } else { game.play_well() }
+    if index == 2 { game.go_on() } else { player.mend(edit game, ticks_per_key: 6) }
     game.watch()
     game.go_on()
     game.watch()
@@ -148,11 +142,7 @@ test "on any night, quick hands can make a vase whole, and nothing joins by itse
   seed: u32,
 ) {
   var quick = new_round(seed, index, night), idle = copy quick
-  while not quick.is_over() {
-    if player.next_move(quick) is some(move) { quick.play(move) }
-    quick.tick()
-  }
-
+  player.play_to_end(edit quick)
   while not idle.is_over() { idle.tick() }
   expect quick.repair.percent_saved() == 100
   expect idle.outcomes.all(outcome => outcome.lost is not none)
@@ -241,11 +231,7 @@ test "each miss costs its lives at once" {
 test "a joined piece that's lost costs a life for each of its shards" {
   var game = player.nine_lives(24)
   player.start_rewind(edit game)
-  while game.round.outcomes.is_empty() {
-    if player.next_move(game.round) is some(move) { game.play(move) }
-    game.tick()
-  }
-
+  while game.round.outcomes.is_empty() { player.step(edit game) }
   expect game.lives() == 9 and game.round.drift(1) == 2 and game.round.drift(2) == 0
   game.wait_for_outcome()
   expect game.lives() == 7

@@ -21,11 +21,7 @@ test "a miss is reported for a while, and stays on the timeline" {
 
 test "a mended break is reported" {
   var round = player.lone_round(0, seed: 1)
-  while round.outcomes.is_empty() {
-    if player.next_move(round) is some(move) { round.play(move) }
-    round.tick()
-  }
-
+  while round.outcomes.is_empty() { player.step(edit round) }
   expect advice(round) == "Clink! A is mended." and timeline(round).contains("A✓")
 }
 

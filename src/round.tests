@@ -521,11 +521,7 @@ test "the cat can get behind a piece that's against a wall" {
 
 fn percent_at_pace(index: LevelIndex, seed: u32, ticks_per_key: Size) -> Int {
   var round = lone_round(index, seed)
-  while not round.is_over() {
-    if player.next_move(round) is some(move) { round.play(move) }
-    for _ in 0..ticks_per_key { round.tick() }
-  }
-
+  player.play_to_end(edit round, ticks_per_key)
   round.repair.percent_saved()
 }
 

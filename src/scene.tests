@@ -16,8 +16,7 @@ test "all through a round, every loose piece's tag can be read" {
     }
 
     // This is slow enough to miss some breaks.
-    if player.next_move(round) is some(move) { round.play(move) }
-    for _ in 0..15 { round.tick() }
+    player.step(edit round, ticks_per_key: 15)
   }
 }
 
@@ -35,11 +34,8 @@ test "the closing film differs from the opening one only if something was missed
   var round = player.lone_round(1, seed: 1)
   time = each(film.start_time, -0.1, 1.5)
   opening = forward(round, time)
-  while not round.is_over() {
-    if does_play and player.next_move(round) is some(move) { round.play(move) }
-    round.tick()
-  }
-
+  if does_play { player.play_to_end(edit round) }
+  while not round.is_over() { round.tick() }
   expect (forward(round, time) == opening) == does_play
 }
 

@@ -15,13 +15,7 @@ table Pace | ticks_per_key: Size {
 
 // Goes on to the rewind, and plays it until the closing film starts.
 fn Game.rewind_at(edit self, pace: Pace) {
-  while @phase is not :rewinding { @go_on() }
-  var ticks = 0
-  while @phase is :rewinding {
-    ticks += 1
-    if ticks % pace.ticks_per_key == 0 and player.next_move(@round) is some(move) { @play(move) }
-    @tick()
-  }
+  player.mend(edit self, pace.ticks_per_key, late_ticks: pace.ticks_per_key - 1)
 }
 
 // This goes by the misses that the player was told of, and doesn't ask the Repair.
@@ -222,10 +216,10 @@ fn expect_lost_pieces(seen: Sight, played: Round) {
 
 test "all through a round, the screen shows things as the round has them" {
   index: LevelIndex = each(0, 2, 4)
-  pace = each(Pace.steady, Pace.slow)
+  ticks_per_key = each(6, 18)  // The second is slow enough to miss some breaks.
   var game = Game.new(3)
-  for _ in 0..index { game.rewind_at(:idle) }
-  while game.phase is not :rewinding { game.go_on() }
+  for _ in 0..index { player.sit_through(edit game) }
+  player.start_rewind(edit game)
   while game.phase is :rewinding {
     screen = draw(game, 1)
     expect_timeline(screen.text().lines()[1].char_list(), game.round)
@@ -235,14 +229,13 @@ test "all through a round, the screen shows things as the round has them" {
     expect_lost_pieces(seen, game.round)
     expect_tags(seen, game.round)
     expect_cat(seen, game.round.cat)
-    if player.next_move(game.round) is some(move) { game.play(move) }
-    for _ in 0..pace.ticks_per_key { game.tick() }
+    player.step(edit game, ticks_per_key)
   }
 }
 
 test "a stray piece has an outline, and only a missed one turns gray" {
   var game = Game.new(3)
-  while game.phase is not :rewinding { game.go_on() }
+  player.start_rewind(edit game)
   start = Sight.new(draw(game, 1))
   expect not start.spots_of([outline_blue]).is_empty() and start.spots_of([lost_gray]).is_empty()
   while game.round.outcomes.is_empty() { game.tick() }
@@ -423,10 +416,8 @@ test "each of a run's cards is shown at any scale" {
 // Goes on to the rewind, and plays only its first few breaks.
 fn Game.mend_only(edit self, break_count: Size) {
   player.start_rewind(edit self)
-  while @phase is :rewinding {
-    if @round.outcomes.size < break_count and player.next_move(@round) is some(move) { @play(move) }
-    @tick()
-  }
+  while @round.outcomes.size < break_count { player.step(edit self) }
+  while @phase is :rewinding { @tick() }
 }
 
 test "a run's last screen shows a retried vase as its latest try left it, for better or worse" {

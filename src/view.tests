@@ -345,11 +345,7 @@ test "the top line fits all the way to a win, and only night 1 explains the mark
   for number in 0..25 {
     while screen.game.phase is not :ready { screen.press("\r") }
     expect screen.text().contains("pat in mid-leap") == (number == 0)
-    while not screen.game.round.is_hurrying() {
-      if player.next_move(screen.game.round) is some(move) { screen.game.play(move) }
-      screen.game.tick()
-    }
-
+    while not screen.game.round.is_hurrying() { player.step(edit screen.game) }
     (night, title) = (number / 5 + 1, screen.game.round.level.vase.title)
     expect screen.line(0)
       == "Night {night} Vase {number % 5 + 1} of 5: {title} Lives 9 Points {points} <<<< REWIND"

@@ -43,12 +43,49 @@ pub fn sit_through(edit game: Game) {
   while game.phase is :rewinding { game.tick() }
 }
 
-// Goes on to the next rewind, and plays it to its end with a key at every tick.
-pub fn mend(edit game: Game) {
+// Goes on to the next rewind, and plays it to its end. The first key comes after `late_ticks`.
+pub fn mend(edit game: Game, ticks_per_key: Size = 1, late_ticks: Size = 0) {
   start_rewind(edit game)
-  while game.phase is :rewinding {
-    if next_move(game.round) is some(move) { game.play(move) }
-    game.tick()
+  wait(edit game, late_ticks)
+  play_to_end(edit game, ticks_per_key)
+}
+
+// The player is the same in a whole game as in a round by itself.
+pub trait Playable {
+  make_move(edit self, move: Move)
+  pass_tick(edit self)
+  wanted_move(self) -> Move?
+  is_rewinding(self) -> Bool
+}
+
+Round is Playable {
+  fn make_move(edit self, move: Move) { @play(move) }
+  fn pass_tick(edit self) { @tick() }
+  fn wanted_move(self) -> Move? { next_move(self) }
+  fn is_rewinding(self) -> Bool { not @is_over() }
+}
+
+Game is Playable {
+  fn make_move(edit self, move: Move) { @play(move) }
+  fn pass_tick(edit self) { @tick() }
+  fn wanted_move(self) -> Move? { next_move(@round) }
+  fn is_rewinding(self) -> Bool { @phase is :rewinding }
+}
+
+pub fn play_to_end(edit played: any Playable, ticks_per_key: Size = 1) {
+  while played.is_rewinding() { step(edit played, ticks_per_key) }
+}
+
+// Presses a key if one is needed, and waits until it's time for the next.
+pub fn step(edit played: any Playable, ticks_per_key: Size = 1) {
+  if played.wanted_move() is some(move) { played.make_move(move) }
+  wait(edit played, ticks_per_key)
+}
+
+// This stops early if the rewind ends, so that a closing film is at its start.
+fn wait(edit played: any Playable, ticks: Size) {
+  for _ in 0..ticks {
+    if played.is_rewinding() { played.pass_tick() }
   }
 }
 
