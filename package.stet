@@ -9,4 +9,4 @@ limits src/main.stet
   only src/score_file may use files
 
 limits test/asking_twice.stet
-  only test/asking_twice may use files
+  only test/asking_twice, test/other_game may use files

@@ -5,6 +5,7 @@ import tasks
 import unix
 import extra/tui
 import server/scenarios { HostProcess, main_host, read_file, start_command, wait, write_file }
+import /test/other_game
 import ./best { Entry, five }
 import ./game { Game }
 import ./helpers/player
@@ -441,13 +442,7 @@ test "wherever and however I leave, there's one line just if my run couldn't be 
 }
 
 // Takes the turn to save, as another game would, until the result is dropped.
-fn take_turn() -> io.File {
-  main_host().run_function(() => {
-    hidden = io.open_to_write(".scores.01986b0b27400fb2.saving~")  // This is what io.update locks.
-    expect Disk.lock(hidden.handle, 1 << 62, 2, :exclusive) is :done
-    hidden
-  })
-}
+fn take_turn() -> io.File { main_host().run_function(() => other_game.take_turn(".")) }
 
 type Request = key(Text) | signal(unix.SignalKind) | close
 

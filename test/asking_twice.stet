@@ -1,28 +1,25 @@
 // Presses Ctrl-C while the built program, PROGRAM, waits to save on leaving. Only a real terminal
 // turns that key into a signal, and holds back a warning until the screen has gone.
-import exec
 import io
 import tasks
+import ./other_game
 import ./window { Window }
 
 fn leave_twice(folder: Path, busy_for: Duration) -> Window {
-  program = Env.get("PROGRAM") else panic("PROGRAM isn't set")
   io.make_folders(folder)
   scores: Path = "{folder}/scores"
-  var game = Window.open("{program} --seed 24 --scores {exec.any_argument(scores)}")
+  var game = Window.open_game(scores)
   game.wait_for("Seed 24")
   game.press("n\r\r\r")
   game.wait_for("Too late! A costs 1 life.")
   game.wait_for("You saved 33%")
 
-  // Take the turn to save, as another game would.
-  hidden = io.open_to_write("{folder}/.scores.01986b0b27400fb2.saving~")
-  if Disk.lock(hidden.handle, 1 << 62, 2, :exclusive) is not :done { panic("it's locked already") }
+  turn = other_game.take_turn(folder)
   game.press("q")
   _ = tasks.sleep(300ms)
   game.press("\x03")
   _ = tasks.sleep(busy_for)
-  hidden.close()
+  turn.close()
   game.read_to_end()
   game
 }

@@ -1,17 +1,12 @@
 // Stops reading the terminal of the built program, PROGRAM, in a run's second rewind, and checks
 // that each signal still ends it with the first vase saved.
-import exec
 import tasks
 import unix
 import ./window { Window }
 
-fn open_game(signal: unix.SignalKind) -> Window {
-  program = Env.get("PROGRAM") else panic("PROGRAM isn't set")
-  Window.open("{program} --seed 24 --scores {exec.any_argument(signal.name)}")
-}
-
 fn hang_and_send(signal: unix.SignalKind) {
-  var game = open_game(signal)
+  scores: Path = "./{signal.name}"
+  var game = Window.open_game(scores)
   game.wait_for("Seed 24")
   game.press("n\r\r\r")
   game.wait_for("Lives 7  Points 33")
@@ -22,7 +17,7 @@ fn hang_and_send(signal: unix.SignalKind) {
   ending = game.wait_for_end()
   if ending != :killed(signal.number) { panic("after {signal}, it ended as {ending}") }
 
-  var next = open_game(signal)
+  var next = Window.open_game(scores)
   next.wait_for("Best score 33")
   next.quit()
 }

@@ -2,13 +2,8 @@
 // the try which was taken back isn't saved.
 import ./window { Window }
 
-fn open_game() -> Window {
-  program = Env.get("PROGRAM") else panic("PROGRAM isn't set")
-  Window.open("{program} --seed 24 --scores retried")
-}
-
 fn main() {
-  var game = open_game()
+  var game = Window.open_game("retried")
   game.wait_for("Seed 24")
   game.press("n\r\r\r")
   game.wait_for("Lives 7  Points 33")
@@ -18,7 +13,7 @@ fn main() {
   game.wait_for("READY")
   game.quit()
 
-  var next = open_game()
+  var next = Window.open_game("retried")
   next.wait_for("Enter start  q quit")
   if next.shows("Best score") { panic("a run with no finished vase was saved") }
   next.quit()

@@ -21,6 +21,12 @@ pub fn Window.open(command: exec.Command) -> Window {
   Window { child, screen: tui.Pane.new(80, 24, 0) }
 }
 
+// Opens the game on seed 24, whose first vase earns 33 points with no pats.
+pub fn Window.open_game(scores: Path) -> Window {
+  program = Env.get("PROGRAM") else panic("PROGRAM isn't set")
+  Window.open("{program} --seed 24 --scores {exec.any_argument(scores)}")
+}
+
 pub fn Window.press(self, keys: Str) {
   terminal = Exec.stream(@child, :input) else panic("it has no terminal")
   terminal.add(keys.bytes)
