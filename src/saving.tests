@@ -1,141 +1,11 @@
 // These tests run games as processes on a simulated machine, where they share a disk.
 import file_details
 import io
-import tasks
 import unix
-import extra/tui
-import server/scenarios { HostProcess, main_host, read_file, start_command, wait, write_file }
-import /test/other_game
-import ./best { Entry, five }
-import ./game { Game }
-import ./helpers/player
-import ./main
-
-// Drawing a whole run is slow, so the machine has programs that start partway through one.
-type HeadStart =
-  | one_vase_in
-  | retrying_first
-  | retrying_second
-  | two_vases_in
-  | nearly_lost
-  | clean_paws
-  | last_vase_holed
-  | long_sitting
-
-fn HeadStart.game(self) -> Game {
-  var game = player.nine_lives(if self is :clean_paws { 3 } else { 24 })
-  match self {
-    :one_vase_in => {
-      player.sit_through(edit game)
-      game.go_on()
-    }
-    :two_vases_in => {
-      for _ in 0..2 { player.sit_through(edit game) }
-      game.go_on()
-    }
-    :retrying_first | :retrying_second => {
-      if self is :retrying_second { player.sit_through(edit game) }
-      player.sit_through(edit game)
-      game.go_on()
-      game.retry()
-      player.start_rewind(edit game)
-    }
-    :nearly_lost => {
-      for _ in 0..2 { player.sit_through(edit game) }
-      player.start_rewind(edit game)
-      while game.round.time() > -0.5 { game.tick() }  // Half a second is left.
-    }
-    :clean_paws => {
-      player.mend(edit game)
-      player.start_rewind(edit game)
-    }
-    :last_vase_holed => {
-      for _ in 0..24 { player.mend(edit game) }
-      player.start_rewind(edit game)
-      while game.round.time() > -0.5 { game.tick() }
-    }
-    :long_sitting => for seed in 0..u32(100) {
-      game.note_unsaved(Entry { points: 79, vases: 3, seed }, damaged)
-    }
-  }
-
-  game
-}
-
-// With an argument, its terminal hangs just after the first screen.
-fn play_from(name: Str) -> u8 {
-  start = HeadStart.from_name(name) else panic("there's no program {name}")
-  hangs_at = Clock.monotonic() + if Env.args().is_empty() { forever } else { 100ms }
-  with Stdout = Hanging { hangs_at } { main.play(start.game(), :named("scores")) }
-}
-
-// A terminal that stops taking output for good.
-type Hanging { hangs_at: MonotonicTime }
-
-Hanging is Stdout {
-  forward flush
-
-  // This would block the whole program, so that it could do nothing more.
-  fn write(self, data: [u8]) {
-    if Clock.monotonic() >= @hangs_at { tasks.quit(99) }
-    Stdout.write(data)
-  }
-
-  fn write_unbuffered(self, data: [u8], more_ms: Int) -> Stdout.write_unbuffered {
-    if Clock.monotonic() < @hangs_at or data.size < 2 {
-      return Stdout.write_unbuffered(data, more_ms)
-    }
-
-    _ = tasks.sleep(forever)
-    _ = tasks.uncanceled(forever, () => tasks.sleep(Duration.from_ms(more_ms)))
-    :torn(1)
-  }
-}
-
-fn on_machine(setting: Str = "HOME=/home/cat", story: fn()) {
-  scenarios.run(main.main, autostart: false, settings: [setting], other_programs: play_from, story)
-}
-
-type Window { process: HostProcess }
-
-fn Window.open(arguments: Str, program: Str = "main") -> Window {
-  process = start_command(arguments, program, has_terminal: true)
-  wait(200ms)
-  Window { process }
-}
-
-fn Window.at(start: HeadStart) -> Window { Window.open("", start.name) }
-
-fn Window.hung_at(start: HeadStart) -> Window { Window.open("hang", start.name) }
-
-fn Window.shows(self, text: Str) -> Bool {
-  var screen = tui.Pane.new(80, 24, 0)
-  _ = screen.push(@process.terminal_output().bytes)
-  screen.frame(0).text().words().list().join(" ").contains(text)
-}
-
-fn Window.press(self, keys: Str) {
-  @process.type_text(keys)
-  wait(200ms)
-}
-
-fn Window.leave(self, key: Str = "q") -> Int? {
-  @process.type_text(key)
-  @process.wait_for_exit(10s)
-}
-
-// Returns the lines that the game has logged. Unlike a real terminal, a scene's gets each at once,
-// even while the screen is up.
-fn Window.last_words(self) -> List<Text> {
-  logged = @process.terminal_output().split_text("unbreak: ").list()
-  logged[1..].map(rest => "unbreak: {rest.lines()[0]}")
-}
-
-fn warning(points: Int, vases: Int, seed: Int, reason: Str) -> Text {
-  "unbreak: this run wasn't saved (points {points}, vases {vases}, seed {seed}): {reason}"
-}
-
-const damaged = "the scores file is damaged"
+import server/scenarios { main_host, read_file, wait, write_file }
+import ./best { five }
+import ./helpers/head_start { HeadStart, damaged }
+import ./helpers/machine { Request, Window, busy, on_machine, take_turn, warning }
 
 test "a run goes in the named file or the usual one, and is the next game's best" with scenarios {
   set_time_limit(120s)
@@ -177,7 +47,8 @@ test "a run is recorded as its last rewind ends, and not again" with scenarios {
 test "q or Ctrl-C records the finished vases, and nothing for a half-played one" with scenarios {
   (key, status) = each(("q", 0), ("\x03", 130))
   on_machine(() => {
-    expect Window.at(:clean_paws).leave(key) == status and read_file("scores") == "200 1 3\n"
+    game = Window.at(:clean_paws)
+    expect game.leave(:key(key)) == status and read_file("scores") == "200 1 3\n"
   })
 }
 
@@ -429,44 +300,16 @@ test "wherever and however I leave, there's one line just if my run couldn't be 
 
   // These lead to the film, the card, the last screen, the title, an ordinary game and a new run.
   keys = each("", "\r", "\r\r", "\r\r\r", "\r\r\r\r", "\r\r\rn\r")
-  (key, status) = each(("q", 0), ("\x03", 130), ("", 143))
+  request = each<Request>(:key("q"), :key("\x03"), :signal(:term))
   on_machine(() => {
     write_file("scores", before)
     game = Window.at(:nearly_lost)
     wait(500ms)
     game.press(keys)
-    if key.is_empty() { game.process.signal(:term) }
-    expect game.leave(key) == status and read_file("scores") == after
+    expect game.leave(request) == request.status() and read_file("scores") == after
     expect game.last_words() == if before == "hello" { [warning(79, 3, 24, damaged)] } else { [] }
   })
 }
-
-// Takes the turn to save, as another game would, until the result is dropped.
-fn take_turn() -> io.File { main_host().run_function(() => other_game.take_turn(".")) }
-
-type Request = key(Text) | signal(unix.SignalKind) | close
-
-fn Request.status(self) -> Int {
-  match self {
-    :key(key) => if key == "q" { 0 } else { 130 }
-    :signal(signal) => signal.exit_code()
-    :close => 129
-  }
-}
-
-fn Window.ask(self, request: Request) {
-  if @process.exit_code() is not none { return }
-  match request {
-    :key(key) => @process.type_text(key)
-    :signal(signal) => @process.signal(signal)
-    :close => {
-      @process.close_input()
-      @process.signal(:hup)
-    }
-  }
-}
-
-const busy = `"scores": it's busy`
 
 test "asking again doesn't cut short a save that's waiting for its turn" with scenarios {
   (first, second) = each<(Request, Request)>(
@@ -578,7 +421,7 @@ test "a signal records the run as it stands, though the terminal has hung" with 
     (:retrying_first, none),
   )
   on_machine(() => {
-    game = Window.hung_at(start)
+    game = Window.at(start, terminal: :hanging)
     wait(15s)
     game.process.signal(signal)
     expect game.process.wait_for_exit(5s) == signal.exit_code() and read_file("scores") == saved
@@ -592,9 +435,9 @@ test "whatever the game was doing as the terminal hung, a signal saves the run o
   // The second of these ends after the hang.
   (start, points, vases) = each<(HeadStart, Int, Int)>((:one_vase_in, 33, 1), (:nearly_lost, 79, 3))
 
-  // Each of these makes it write in a different way, apart from the first.
-  before = each<Request>(
-    :key(""),
+  // Each request makes it write in a different way.
+  before = each<Request?>(
+    none,
     :key("\r"),
     :key("q"),
     :key("\x03"),
@@ -606,9 +449,9 @@ test "whatever the game was doing as the terminal hung, a signal saves the run o
   is_busy = each(false, true)
   on_machine(() => {
     turn = if is_busy { some(take_turn()) } else { none }
-    game = Window.hung_at(start)
+    game = Window.at(start, terminal: :hanging)
     wait(1s)
-    game.ask(before)
+    if before is some(request) { game.ask(request) }
     wait(1s)
     game.process.signal(signal)
     expect game.process.wait_for_exit(4900ms) == signal.exit_code()
