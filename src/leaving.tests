@@ -6,7 +6,7 @@ import server/scenarios { read_file, wait }
 import ./helpers/head_start { HeadStart }
 import ./helpers/machine { Request, Window, busy, on_machine, take_turn, warning }
 
-const requests: List<Request> = [
+const usual_requests: List<Request> = [
   :key("q"),
   :key("\x03"),
   :close,
@@ -28,33 +28,31 @@ fn Window.pester(self, first: Request, second: Request, take turn: io.File?, bus
   }
 }
 
-test "q or Ctrl-C records the finished vases, and nothing for a half-played one" with scenarios {
-  (key, status) = each(("q", 0), ("\x03", 130))
+test "q, Ctrl-C or a signal records the finished vases, and nothing for a half-played one"
+    with scenarios {
+  request = each<Request>(
+    :key("q"),
+    :key("\x03"),
+    :signal(:term),
+    :signal(:int),
+    :signal(:hup),
+    :signal(:quit),
+    :signal(:usr1),
+    :signal(:usr2),
+    :signal(:alrm),
+    :signal(:vtalrm),
+    :signal(:prof),
+    :signal(:xcpu),
+  )
+  (start, saved) = each<(HeadStart, Str)>((:one_vase_in, "33 1 24\n"), (:clean_paws, "200 1 3\n"))
   on_machine(() => {
-    game = Window.at(:clean_paws)
-    expect game.leave(:key(key)) == status and read_file("scores") == "200 1 3\n"
+    game = Window.at(start)
+    game.ask(request)
+    expect game.process.wait_for_exit(1s) == request.status() and read_file("scores") == saved
   })
 }
 
-test "a signal records the run too" with scenarios {
-  on_machine(() => {
-    game = Window.at(:clean_paws)
-    game.process.signal(:term)
-    expect game.process.wait_for_exit(10s) == 143 and read_file("scores") == "200 1 3\n"
-  })
-}
-
-test "any signal that's commonly used to end a program records the run" with scenarios {
-  signal =
-    each<unix.SignalKind>(:term, :int, :hup, :quit, :usr1, :usr2, :alrm, :vtalrm, :prof, :xcpu)
-  on_machine(() => {
-    game = Window.at(:one_vase_in)
-    game.process.signal(signal)
-    expect game.process.wait_for_exit(1s) == signal.exit_code()
-      and read_file("scores") == "33 1 24\n"
-  })
-}
-
+// Unlike the next test, this one stops asking, so the game has to end promptly by itself.
 test "asking again doesn't cut short a save that's waiting for its turn" with scenarios {
   (first, second) = each<(Request, Request)>(
     (:key("q"), :key("\x03")),
@@ -80,7 +78,7 @@ test "asking again doesn't cut short a save that's waiting for its turn" with sc
 
 test "however often I ask to leave, my run is recorded once or I'm told" with scenarios {
   set_time_limit(120s)
-  (first, second) = (each(requests), each(requests))
+  (first, second) = (each(usual_requests), each(usual_requests))
 
   // The second of these is already saving when it's first asked.
   (start, points, vases) = each<(HeadStart, Int, Int)>((:one_vase_in, 33, 1), (:nearly_lost, 79, 3))
