@@ -5,7 +5,7 @@ import ./game { Game }
 import ./round { Move }
 import ./screens
 
-const tick = 33ms
+pub const tick = 33ms
 
 const move_keys: List<(Key, Move)> = [
   (:left, :dart(:left)),

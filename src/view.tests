@@ -1,50 +1,8 @@
-// A Session runs the view with no terminal.
 import ./best { Best, Entry, decoded }
 import ./helpers/player
+import ./helpers/screen { Screen }
 import ./helpers/sight { Sight }
-import ./level { LevelIndex }
 import ./room
-
-type Screen { session: ui.Session, game: Game, has_color: Bool = true }
-
-// Starts with time running backward in the first round.
-fn Screen.new(size: (Int, Int) = (80, 24)) -> Screen {
-  var screen = Screen { session: ui.Session.new(size), game: Game.new(1) }
-  while screen.game.phase is not :rewinding { screen.game.go_on() }
-  _ = screen.text()
-  screen
-}
-
-// Starts before the first move of a round.
-fn Screen.ready(index: LevelIndex, seed: u32) -> Screen {
-  var screen = Screen { session: ui.Session.new((80, 24)), game: player.ready_game(index, seed) }
-  _ = screen.text()
-  screen
-}
-
-fn Screen.frame(edit self) -> Frame {
-  @session.render((edit provider) => with ui.View = edit provider { show(edit @game, @has_color) })
-}
-
-fn Screen.text(edit self) -> Text { @frame().text() }
-
-// Returns the tags from left to right.
-fn Screen.tags(edit self) -> Text {
-  Sight.new(@frame()).tags().sorted_by(tag => tag.at.x).map(tag => tag.text).join(" ")
-}
-
-fn Screen.press(edit self, keys: Str) {
-  _ = @session.take_hand_over()  // Until then, the view would get no keys.
-  @session.send_keys(keys)
-  _ = @text()
-}
-
-fn Screen.wait(edit self, ticks: Size) {
-  for _ in 0..ticks {
-    @session.advance(tick)
-    _ = @text()
-  }
-}
 
 test "the arrows, or a and d, move the cat" {
   (keys, x) = each(("\x1b[C", 46.0), ("d", 46.0), ("\x1b[D", 38.5), ("a", 38.5))
@@ -163,28 +121,9 @@ test "with Caps Lock on, P pauses, R starts again and Q quits" {
   expect screen.session.has_quit()
 }
 
-// Returns one game at each of its screens in turn.
-fn every_phase() -> List<Game> {
-  var game = Game.new(3), games: List<Game> = [game]
-  while game.phase is not :tally {
-    if game.phase is :rewinding {
-      game.toggle_pause()
-    } else if game.phase is :paused {
-      game.go_on()
-      while game.phase is :rewinding { game.tick() }
-    } else {
-      game.go_on()
-    }
-
-    if game.level_index == 0 or game.phase is :tally { games.push(game) }
-  }
-
-  games
-}
-
 test "on every screen, each capital does just what its small letter does" {
   size = each((80, 24), (40, 10))
-  games = every_phase()
+  games = player.every_phase()
   expect games.size == 8
   for game in games {
     for letter in "abcdefghijklmnopqrstuvwxyz".chars {
@@ -239,8 +178,8 @@ test "the top line says READY before the first move, and again after a retry" {
 }
 
 test "each screen's top line says what time is doing" {
-  signs =
-    every_phase().map(game => "{screens.draw(game, 1).text().lines()[0].pad_end(80)[60..].trim()}")
+  signs = player.every_phase()
+    .map(game => "{screens.draw(game, 1).text().lines()[0].pad_end(80)[60..].trim()}")
   expect signs == ["", "PLAY >", "READY", "<< REWIND", "PAUSED", "PLAY >", "", ""]
 }
 
@@ -248,10 +187,6 @@ test "the first card explains the marks, and the pat in mid-leap" {
   var screen = Screen.ready(0, seed: 3)
   expect screen.text().contains(each("[ ]", "! !", "half the vase", "pat in mid-leap"))
 }
-
-fn Screen.of(take game: Game) -> Screen { Screen { session: ui.Session.new((80, 24)), game } }
-
-fn Screen.line(edit self, row: Size) -> Text { @text().lines()[row].words().list().join(" ") }
 
 test "the title shows the seed, and n leads by a card to the first night" {
   var screen = Screen { ..Screen.of(Game.new(24)), has_color: each(true, false) }
@@ -264,7 +199,7 @@ test "the title shows the seed, and n leads by a card to the first night" {
 }
 
 test "n does nothing once a game has begun" {
-  for game in every_phase()[1..] {
+  for game in player.every_phase()[1..] {
     var screen = Screen.of(game)
     screen.press("n")
     expect screen.game == game
@@ -358,15 +293,8 @@ test "the top line fits all the way to a win, and only night 1 explains the mark
   expect screen.text().contains("You won!") and screen.text().contains("You made 15000 points.")
 }
 
-// Stops as the last rewind ends, with 79 points.
-fn lost_run() -> Game {
-  var game = player.nine_lives(24)
-  for _ in 0..3 { player.sit_through(edit game) }
-  game
-}
-
 test "the last screen lists the five below the vases, and marks this run but not its twin" {
-  var screen = Screen { ..Screen.of(lost_run()), has_color: each(true, false) }
+  var screen = Screen { ..Screen.of(player.lost_run()), has_color: each(true, false) }
   screen.game.note_ranked(decoded("15000 25 4294967295\n500 4 2\n79 3 24\n79 3 24\n60 2 8"), 3)
   screen.press("\r\r")
   expect screen.line(12) == "33% 25% 21%"
@@ -378,7 +306,7 @@ test "the last screen lists the five below the vases, and marks this run but not
 }
 
 test "a run that wasn't saved isn't listed, and doesn't become the best score" {
-  var screen = Screen.of(lost_run())
+  var screen = Screen.of(player.lost_run())
   screen.game.note_unsaved(Entry { points: 79, vases: 3, seed: 24 }, "the disk is full")
   screen.press("\r\r")
   expect screen.text().contains("You made 79 points. This run wasn't saved.")

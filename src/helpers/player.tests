@@ -33,6 +33,32 @@ pub fn nine_lives(seed: u32) -> Game {
   game
 }
 
+// Stops as the last rewind ends, with 79 points.
+pub fn lost_run() -> Game {
+  var game = nine_lives(24)
+  for _ in 0..3 { sit_through(edit game) }
+  game
+}
+
+// Returns one game at each of its screens in turn.
+pub fn every_phase() -> List<Game> {
+  var game = Game.new(3), games: List<Game> = [game]
+  while game.phase is not :tally {
+    if game.phase is :rewinding {
+      game.toggle_pause()
+    } else if game.phase is :paused {
+      game.go_on()
+      while game.phase is :rewinding { game.tick() }
+    } else {
+      game.go_on()
+    }
+
+    if game.level_index == 0 or game.phase is :tally { games.push(game) }
+  }
+
+  games
+}
+
 pub fn start_rewind(edit game: Game) {
   while game.phase is not :rewinding { game.go_on() }
 }
