@@ -1,4 +1,8 @@
+// What the timeline and the top and bottom lines say.
+import ./best { Best }
 import ./helpers/player
+import ./helpers/screen { Screen }
+import ./screens
 
 fn timeline(round: Round) -> Text {
   var frame = Frame.new((30, 1))
@@ -36,4 +40,67 @@ test "in a run, a join just after a miss doesn't hide what that cost" {
   expect cost_news(round, 2) == "Too late! F costs 2 lives."
   for _ in 0..news_ticks { round.tick() }
   expect cost_news(round, 2) is none
+}
+
+test "the top line says READY before the first move, and again after a retry" {
+  var screen = Screen.ready(0, seed: 3)
+  screen.press(each("", "DPR"))
+  expect screen.text().lines()[0].ends_with("READY")
+}
+
+test "each screen's top line says what time is doing" {
+  signs = player.every_phase()
+    .map(game => "{screens.draw(game, 1).text().lines()[0].pad_end(80)[60..].trim()}")
+  expect signs == ["", "PLAY >", "READY", "<< REWIND", "PAUSED", "PLAY >", "", ""]
+}
+
+test "the top line fits all the way to a win, and only night 1 explains the marks" {
+  var screen = Screen.of(player.nine_lives(24)), points = 0
+  for number in 0..25 {
+    while screen.game.phase is not :ready { screen.press("\r") }
+    expect screen.text().contains("pat in mid-leap") == (number == 0)
+    while not screen.game.round.is_hurrying() { player.step(edit screen.game) }
+    (night, title) = (number / 5 + 1, screen.game.round.level.vase.title)
+    expect screen.line(0)
+      == "Night {night} Vase {number % 5 + 1} of 5: {title} Lives 9 Points {points} <<<< REWIND"
+    player.mend(edit screen.game)
+    points += 200 * night
+  }
+
+  screen.game.note_ranked(Best.new(), none)  // main would have recorded it by now.
+  screen.press("\r\r")
+  expect screen.text().contains("You won!") and screen.text().contains("You made 15000 points.")
+}
+
+test "the top and bottom lines tell of lost lives at once" {
+  var screen = Screen.of(player.nine_lives(24))
+  screen.press("\r\r\r")
+  while screen.game.round.outcomes.is_empty() { screen.game.tick() }
+  expect screen.line(0).ends_with("Lives 8 Points 0 << REWIND")
+  expect screen.line(23).starts_with("Too late! A costs 1 life. ←")
+}
+
+test "on the fastest night, the cost of the last miss can still be read for over a second" {
+  var game = player.nine_lives(24)
+  for _ in 0..24 { player.mend(edit game) }
+  player.start_rewind(edit game)
+  while game.round.outcomes.size < 7 { game.tick() }
+  var screen = Screen.of(game)
+  for _ in 0..40 {
+    expect screen.line(23).starts_with("Too late! G costs 1 life.")
+    screen.wait(1)
+  }
+
+  screen.wait(10)
+  expect screen.line(23).starts_with("The accident, as you repaired it.")
+}
+
+test "the closing film's offer fits beside each of its captions" {
+  var screen = Screen.of(player.nine_lives(24))
+  for _ in 0..20 { player.mend(edit screen.game) }  // Night 5 is quick to reach its film.
+  player.sit_through(edit screen.game)
+  for caption in ["Too late! F costs 1 life.", "The accident, as you repaired it."] {
+    expect screen.line(23) == "{caption} Enter skip r retry for a life q quit"
+    screen.wait(45)
+  }
 }

@@ -38,11 +38,3 @@ test "the closing film differs from the opening one only if something was missed
   while not round.is_over() { round.tick() }
   expect (forward(round, time) == opening) == does_play
 }
-
-type Scale = Size where 1 <= it <= 3
-
-test "whatever the cat does, all of both eyes shows" (index: LevelIndex, seed: u32, scale: Scale) {
-  player.watch_mashed(index, seed, round => {
-    expect sight.eye_area(backward(round).to_frame(scale)) == 2 * scale * scale
-  })
-}

@@ -4,6 +4,7 @@ import ./helpers/pieces {
   expect_pieces, expected_pieces, is_covered, is_hidden, is_on_head, lost_gray, outline_blue,
 }
 import ./helpers/player
+import ./helpers/screen { Screen }
 import ./helpers/sight { Sight, Spot }
 import ./level { LevelIndex, Night }
 import ./picture { Picture }
@@ -11,6 +12,16 @@ import ./room
 import ./round { Round }
 import ./scene
 import ./screens { draw }
+
+type Scale = Size where 1 <= it <= 3
+
+fn Screen.run_watching_eyes(edit self, key: Str) {
+  for _ in 0..60 {
+    @press(key)
+    @wait(1)
+    expect Sight.new(@frame()).eyes().size == 2
+  }
+}
 
 fn shown_pieces(seen: Sight, played: Round) -> Set<Spot> {
   Set.of(seen.glazed(played.level.vase).keys() + seen.spots_of([lost_gray]))
@@ -59,6 +70,29 @@ fn expect_solid_pieces(played: Round) {
   for spot in expected_pieces(played).keys() + fallen_pieces(played).keys() {
     expect solid.has(spot) or is_hidden(spot, seen)
   }
+}
+
+test "both eyes show all the way to each wall, and the cat gets behind a piece there" {
+  var screen = Screen.ready(0, seed: 3)
+  screen.run_watching_eyes("d")
+  screen.press("a")
+  screen.wait(6)
+  expect screen.tags() == "B> A>> [<<A]"
+  screen.press(" ")
+  expect screen.tags() == "B> A>> [<A]"
+  screen.run_watching_eyes("a")
+  expect screen.game.round.cat.x == 2.0
+}
+
+test "no tag hides an eye at the start of the last vase" {
+  var screen = Screen.ready(4, seed: 3)
+  expect Sight.new(screen.frame()).eyes().size == 2
+}
+
+test "whatever the cat does, all of both eyes shows" (index: LevelIndex, seed: u32, scale: Scale) {
+  player.watch_mashed(index, seed, round => {
+    expect sight.eye_area(scene.backward(round).to_frame(scale)) == 2 * scale * scale
+  })
 }
 
 test "a shard that starts where the cat is shows in front of its body" {
