@@ -219,6 +219,14 @@ test "with no pats, a run ends after the score card of the vase that took the la
   expect game == Game.new(25)
 }
 
+test "the largest seed has a run like any other" {
+  var game = player.nine_lives(4_294_967_295)
+  for (lives, points) in [(7, 32), (4, 56), (0, 79)] {
+    player.sit_through(edit game)
+    expect game.lives() == lives and game.points() == points
+  }
+}
+
 test "each miss costs its lives at once" {
   var game = player.nine_lives(24)
   player.start_rewind(edit game)

@@ -1,5 +1,6 @@
 // What the timeline and the top and bottom lines say.
 import ./best { Best }
+import ./game { Game }
 import ./helpers/player
 import ./helpers/screen { Screen }
 import ./screens
@@ -80,6 +81,21 @@ test "the top and bottom lines tell of lost lives at once" {
   expect screen.line(23).starts_with("Too late! A costs 1 life. ←")
 }
 
+test "the bottom line gives what each miss really cost, down to no lives" {
+  var screen = Screen.of(player.nine_lives(24))
+  for _ in 0..2 { player.sit_through(edit screen.game) }
+  screen.press("\rr\rr")
+  expect screen.line(0).ends_with("Lives 2 Points 33 READY")
+  screen.press("\r")
+  for settled, cost in ["A costs 1 life.", "B costs 1 life.", "C costs 0 lives."] {
+    while screen.game.round.outcomes.size == settled { screen.game.tick() }
+    expect screen.line(23).starts_with("Too late! {cost}")
+  }
+
+  player.sit_through(edit screen.game)
+  expect screen.line(0).ends_with("Lives 0 Points 58 PLAY >")
+}
+
 test "on the fastest night, the cost of the last miss can still be read for over a second" {
   var game = player.nine_lives(24)
   for _ in 0..24 { player.mend(edit game) }
@@ -103,4 +119,17 @@ test "the closing film's offer fits beside each of its captions" {
     expect screen.line(23) == "{caption} Enter skip r retry for a life q quit"
     screen.wait(45)
   }
+}
+
+test "the key hints offer r as each kind of game has it" {
+  (keys, hints) = each(
+    ("n\r\r", "←→ dart  ↑ leap  Space pat  p pause  q quit"),
+    ("n\r\r\r", "←→↑ move  Space pat  p pause  r retry  q quit"),
+    ("n\r\r\rp", "p go on  r retry for a life  q quit"),
+    ("\r\r\r", "←→ dart  ↑ leap  Space pat  p pause  q quit"),
+    ("\r\r\rp", "p go on  r retry  q quit"),
+  )
+  var screen = Screen.of(Game.new(24))
+  screen.press(keys)
+  expect screen.text().lines()[23].ends_with("  {hints}")
 }

@@ -99,7 +99,7 @@ test "however often I ask to leave, my run is recorded once or I'm told" with sc
 }
 
 test "on a slow disk, a signal after q doesn't cut the save short" with scenarios {
-  signal = each<unix.SignalKind>(:term, :int, :hup, :quit)
+  signal = each<unix.SignalKind>(:term, :int, :hup, :quit, :xcpu)
   on_machine(() => {
     game = Window.at(:one_vase_in)
     scenarios.set_disk_fault(:slow(8s))

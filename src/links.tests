@@ -2,7 +2,7 @@
 import file_details
 import io
 import server/scenarios { main_host, read_file, wait, write_file }
-import ./helpers/machine { Window, on_machine }
+import ./helpers/machine { Window, on_machine, warning }
 
 // The ways in which a player's links can lead from the usual place to /dotfiles/scores.
 type Linking = file | missing_file | chain | folder
@@ -68,5 +68,22 @@ test "wherever the usual place is, a run goes where its links lead, and nowhere 
     expect game.leave() == 0 and read_file("/dotfiles/scores") == "{earlier}33 1 24\n"
     expect is_link(if linking is :folder { folder } else { usual })
     expect read_file("/dotfiles/other") == "mine"
+  })
+}
+
+test "a link to a missing file makes that file, but not its folder" with scenarios {
+  has_folder = each(true, false)
+  on_machine(() => {
+    if has_folder { main_host().run_function(() => io.make_folders("/dotfiles")) }
+    link("/dotfiles/best", "scores")
+    game = Window.at(:one_vase_in)
+    expect game.leave() == 0 and is_link("scores")
+    if has_folder {
+      expect read_file("/dotfiles/best") == "33 1 24\n" and game.last_words().is_empty()
+    } else {
+      expect not main_host().run_function(() => io.exists("/dotfiles"))
+      expect game.last_words()
+        == [warning(33, 1, 24, "it's a link to a file that's missing and can't be made")]
+    }
   })
 }

@@ -58,5 +58,6 @@ test "the terminal is put back after SIGTERM" {
 
 test "it says so if there's no terminal" {
   Terminal.attached = false
-  expect main() == 1 and Log.lines.any(line => line.contains("can't use the terminal"))
+  expect main() == 1 and Stdout.out.is_empty()
+  expect Log.lines is [line] and line.starts_with("unbreak: can't use the terminal:")
 }

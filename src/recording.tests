@@ -1,5 +1,5 @@
 // When a run is recorded and what reaches the file, on a simulated machine.
-import server/scenarios { read_file, wait, write_file }
+import server/scenarios { read_file, run_command, wait, write_file }
 import ./best { five }
 import ./helpers/head_start { HeadStart }
 import ./helpers/machine { Window, on_machine }
@@ -39,6 +39,17 @@ test "a run is recorded as its last rewind ends, and not again" with scenarios {
   })
 }
 
+test "the largest seed is shown and recorded whole, and seed 0 follows it" with scenarios {
+  on_machine(() => {
+    game = Window.at(:largest_seed)
+    wait(500ms)
+    game.press("\r\r")
+    expect game.shows("1 79 3 4294967295 < this run") and read_file("scores") == "79 3 4294967295\n"
+    game.press("\r")
+    expect game.shows("Seed 0 Best score 79")
+  })
+}
+
 test "a run that ties the fifth changes nothing, and a better one is marked" with scenarios {
   on_machine(() => {
     write_file("scores", five)
@@ -75,6 +86,12 @@ test "nothing is saved of an ordinary game after a retry from its score card" wi
     expect game.shows("You saved 33%")
     game.press("r")
     expect game.shows("READY") and game.leave() == 0 and read_file("scores") is none
+  })
+}
+
+test "nothing is saved if there's no terminal" with scenarios {
+  on_machine(() => {
+    expect run_command("--seed 24 --scores scores").exit_code == 1 and read_file("scores") is none
   })
 }
 

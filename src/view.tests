@@ -111,6 +111,12 @@ test "time stands still while the window is too small" {
   expect screen.text().contains("A>") and screen.game.round.time() < start
 }
 
+test "the picture is centered in the window, and doubles at 160 by 45" {
+  (size, row, column) = each(((159, 45), 10, 40), ((160, 44), 10, 41), ((160, 45), 0, 1))
+  var screen = Screen { session: ui.Session.new(size), game: Game.new(24) }
+  expect screen.text().lines()[row] == "{" ".repeat(column)}Unbreak the Vase"
+}
+
 test "a screen of any size can be drawn" (columns: u8, rows: u8) {
   _ = Screen.new((Int(columns), Int(rows)))
 }

@@ -68,6 +68,18 @@ test "wherever and however I leave, there's one line just if my run couldn't be 
   })
 }
 
+test "a damaged file gets its one line after a signal on a hung terminal" with scenarios {
+  on_machine(() => {
+    write_file("scores", "hello")
+    game = Window.at(:one_vase_in, terminal: :hanging)
+    game.press("\r\r\r")
+    wait(15s)
+    game.process.signal(:term)
+    expect game.process.wait_for_exit(5s) == 143 and read_file("scores") == "hello"
+    expect game.last_words() == [warning(33, 1, 24, damaged)]
+  })
+}
+
 test "every warning reaches the terminal, however many there are" with scenarios {
   on_machine(() => {
     game = Window.at(:long_sitting)
