@@ -23,56 +23,58 @@ data Options {
 
 Options is cli.Cli { scores as "--scores FILE" }
 
-// How long the program has to finish after a signal such as SIGTERM.
-const time_to_stop = 5s
-
-// With a save's wait for its turn, this has to fit in time_to_stop.
+// With a save's wait for its turn, this has to fit in the time_to_stop of stopping.stet.
 const time_for_terminal = 1500ms
 
 // While the screen is up, lines for the same terminal are held back, and only 4 KB of them are
 // kept. This leaves room for the runtime's own.
 const max_held_bytes = 3000
 
-// Takes over the terminal, runs the view until it ends, records the run, and then puts the terminal
-// back. It leaves in `warnings` those that it couldn't give.
-fn run_on_screen(edit game: Game, file: ScoreFile, edit warnings: List<Text>) -> ui.Ending {
-  (ending, received) = terminal.full_screen(time_to_stop, screen => stopping.until_signal(() => {
-    with Backlog = outlet.Unsent.new() {
-      ending = with ScreenIo = screen.io(), ScreenIo = Outlet { screen } {
-        run_view(edit game, file)
-      }
+// Plays until the player leaves, and returns the exit status. The order of the steps is what keeps
+// a run safe.
+pub fn play(take game: Game, file: ScoreFile) -> u8 {
+  var must_warn_later = false
+  status = stopping.on_full_screen(screen => with Backlog = outlet.Unsent.new() {
+    // 1. Play until a key, a signal or the terminal's closing ends the view.
+    ending = run_view(edit game, file, screen)
 
-      // This can't wait until the screen has been given back, when a signal would end the program.
-      was_signaled = stopping.hold_off(() => record_run(edit game, file))
-      warnings = game.unsaved_runs.map(warning)
-      if can_warn_on_screen(warnings) { warn(replace(edit warnings, [])) }
-      finish_drawing(was_signaled)
-      ending
+    // 2. Save before anything waits for the terminal, which may have hung, and while signals are
+    // still caught. Asking to leave again doesn't cut the save short.
+    was_signaled = stopping.hold_off(() => record_run(edit game, file))
+
+    // 3. Warn now for the same reasons, unless some of the lines would be dropped.
+    if can_warn_on_screen(game.unsaved_runs) {
+      warn(game.unsaved_runs)
+    } else {
+      must_warn_later = true
     }
-  }))
 
-  // If a signal stopped the program, it exits by that signal once main has returned.
-  if received is some(signal) { Signals.exit_with_signal(signal) }
-  ending
+    // 4. Send the terminal the rest of the view's output, which has to come before the shell's
+    // screen is put back.
+    finish_drawing(was_signaled)
+    exit_status(ending)
+  }) catch e {
+    io.report(1, "unbreak: can't use the terminal: {e}")
+  }
+
+  // 5. The shell's screen is back, so any number of lines can be shown.
+  if must_warn_later { warn(game.unsaved_runs) }
+  status
 }
 
-// Waits for the terminal, though not for long after a signal. If it has hung, the program ends here
-// by that signal, since full_screen would block as it gave the screen back.
-fn finish_drawing(was_signaled: Bool) {
-  if not was_signaled and outlet.flush() { return }
-  if not tasks.uncanceled(time_for_terminal, outlet.flush) { tasks.quit(exit_status(:interrupted)) }
-}
-
-fn run_view(edit game: Game, file: ScoreFile) -> ui.Ending {
-  has_color = ScreenIo.palette() is not :plain | :no_color
-  ui.run_with_hand_over(
-    edit game,
-    ui.Options { uses_mouse: false },
-    (edit draft, edit provider) => with ui.View = edit provider {
-      view.show(edit draft, has_color)
-    },
-    on_hand_over: (edit current) => record_run(edit current, file),
-  )
+// The view draws through the backlog, so that it can end even if the terminal has hung.
+fn run_view(edit game: Game, file: ScoreFile, screen: terminal.Screen) -> ui.Ending {
+  with ScreenIo = screen.io(), ScreenIo = Outlet { screen } {
+    has_color = ScreenIo.palette() is not :plain | :no_color
+    ui.run_with_hand_over(
+      edit game,
+      ui.Options { uses_mouse: false },
+      (edit draft, edit provider) => with ui.View = edit provider {
+        view.show(edit draft, has_color)
+      },
+      on_hand_over: (edit current) => record_run(edit current, file),
+    )
+  }
 }
 
 // A save that fails isn't tried again, since it may have failed after the file was replaced.
@@ -99,28 +101,25 @@ fn record_run(edit game: Game, file: ScoreFile) {
   game.note_ranked(best, place)
 }
 
+fn can_warn_on_screen(runs: [UnsavedRun]) -> Bool {
+  not Terminal.is_terminal(:error) or runs.sum(run => warning(run).size + 1) <= max_held_bytes
+}
+
+fn warn(runs: [UnsavedRun]) {
+  for run in runs { Log.line(system.unquoted_line(warning(run))) }
+}
+
 fn warning(unsaved: UnsavedRun) -> Text {
   Entry { points, vases, seed } = unsaved.entry
   "unbreak: this run wasn't saved (points {points}, vases {vases}, seed {seed}): {unsaved.reason}"
 }
 
-fn can_warn_on_screen(warnings: [Text]) -> Bool {
-  not Terminal.is_terminal(:error) or warnings.sum(line => line.size + 1) <= max_held_bytes
-}
-
-fn warn(warnings: [Text]) {
-  for line in warnings { Log.line(system.unquoted_line(line)) }
-}
-
-// Plays until the player leaves, and returns the exit status.
-pub fn play(take game: Game, file: ScoreFile) -> u8 {
-  var warnings = List<Text>()
-  status = exit_status(run_on_screen(edit game, file, edit warnings)) catch e {
-    io.report(1, "unbreak: can't use the terminal: {e}")
-  }
-
-  warn(warnings)
-  status
+// Waits for the terminal, though not for long after a signal. If it has hung, the program ends here
+// by that signal, since giving the screen back would block.
+fn finish_drawing(was_signaled: Bool) {
+  // A signal cancels this first wait, unless it's one that hold_off took during the save.
+  if not was_signaled and outlet.flush() { return }
+  if not tasks.uncanceled(time_for_terminal, outlet.flush) { tasks.quit(exit_status(:interrupted)) }
 }
 
 table exit_status(ending: ui.Ending) -> u8 {
