@@ -1,6 +1,5 @@
 // What each card says.
 import ./best { Entry, decoded }
-import ./game { Game }
 import ./helpers/player
 import ./helpers/screen { Screen }
 import ./screens { draw }

@@ -1,12 +1,12 @@
 // Puts the picture and the words together for each phase of the game.
 import extra/tui { Frame }
+import ./cards { Card }
 import ./film
 import ./game { Game, Phase }
 import ./hud
 import ./level { levels }
 import ./picture { Picture, ink }
 import ./room
-import ./run { Run }
 import ./scene
 
 // There are two rows of text above the room, and one below it.
@@ -51,115 +51,24 @@ fn picture_of(game: Game) -> Picture {
     :briefing | :tally => scene.collection(game.finished)
   }
 
-  match game.phase {
-    :title => add_card(edit picture, 55, 25, title_card(game))
-    :briefing => add_card(edit picture, 40, 14, nine_lives_rules)
-    :ready if game.night == 1 and game.level_index == 0 =>
-      add_card(edit picture, 40, 8, instructions)
-    :score => add_card(edit picture, 54, 24, score_card(game))
-    :tally => match game.run {
-      some(run) => add_card(edit picture, 48, 32, last_card(game, run))
-      none => add_card(edit picture, 46, 28, tally_card(game))
-    }
-    else => {}
-  }
-
+  if cards.current(game) is some((card, text)) { add_card(edit picture, card, text) }
   picture
 }
 
-fn add_card(edit picture: Picture, x: Int, y: Int, text: Str) {
+// Where each card's middle goes, as (x, y) in the room's pixels.
+table middle_of(card: Card) -> (Int, Int) {
+  :title        => (55, 25)  // to the right of the shelf
+  :briefing     => (40, 14)  // above the cat on the floor
+  :instructions => (40, 8)   // above the shards, their tags and the cat
+  :score        => (54, 24)  // to the right of the vase that it scores
+  :tally        => (46, 28)  // below the row of vases, and beside the cat
+  :end_of_run   => (48, 32)  // the same, with room for the five best runs
+}
+
+fn add_card(edit picture: Picture, card: Card, text: Str) {
+  (x, y) = middle_of(card)
   padded = text.lines().map(line => "  {line}  ").join("\n")
   picture.label(x, y, " \n{padded}\n ", ink(0x33242a, on: 0xf0e6d2))
-}
-
-const story = """
-  UNBREAK THE VASE
-
-  You are a cat, and it is right there.
-  Luckily, time can be wound back.
-  Press Enter to do what you must.
-  Press n for Nine Lives, a long run.
-  """
-
-const nine_lives_rules = """
-  NINE LIVES
-
-  The humans are away for five nights, and each night has five vases.
-  Every night they break into more pieces, and you have less time.
-
-  You have nine lives. Finish all 25 vases with a life left to win.
-  Each shard that you lose costs one, and a whole vase gives one back.
-  For one life, but not your last, r retries a vase in its rewind. If
-  it has a hole, r also works in the closing film and on the score card.
-
-  A vase's latest try earns points: its percent times the night's number.
-  Clean paws double that: make it whole, and pat no tag marked ! !.
-
-  Press Enter to begin.
-  """
-
-const instructions = """
-  The shards have been nudged off course. Get behind each one and pat it
-  with Space, once for each arrow on its tag. Space hits the marked tag:
-  in [ ] the pat brings it nearer its course, and in ! ! it doesn't.
-  Pieces with the same letter must meet before the dot on the timeline
-  gets back to that letter. Start with A. The last break is worth about
-  half the vase, and often needs a pat in mid-leap: press ↑, then Space.
-  """
-
-fn title_card(game: Game) -> Text {
-  best = game.best.entries.first().map(entry => "   Best score {entry.points}") else ""
-  "{story}\n\nSeed {game.seed}{best}"
-}
-
-fn score_card(game: Game) -> Text {
-  percent = game.round.repair.percent_saved()
-  verdict = "You saved {percent}% of the vase.\n{remark(percent)}"
-  run = game.run else return verdict
-  score = run.scores.last() else panic("a vase is scored as its rewind ends")
-  (praise, factor) = if score.has_clean_paws() {
-    ("Clean paws count double!\n", " × 2")
-  } else {
-    ("", "")
-  }
-
-  """
-    {verdict}
-
-    {praise}{score.percent} × night {score.night}{factor} = {score.points()} points
-    That makes {run.points()} in all.
-    """
-}
-
-fn tally_card(game: Game) -> Text {
-  whole = game.finished.count(mending => mending.percent_saved() == 100)
-  ending = if whole == levels.size { "Who's a good cat?" } else { "Blame the dog." }
-  """
-    The humans are home.
-    They find {whole} of {levels.size} vases whole. {ending}
-    Seed {game.seed}
-    """
-}
-
-fn last_card(game: Game, run: Run) -> Text {
-  verdict = if run.is_won() { "You won! Who's a good cat?" } else { "You lost. No lives are left." }
-  warning = if game.record is :unsaved { " This run wasn't saved." } else { "" }
-  var card = "{verdict}\nYou made {run.points()} points.{warning}"
-  if not game.best.entries.is_empty() { card.add("\nBest  Points  Vases        Seed") }
-  for place, entry in game.best.entries {
-    columns = [(place + 1, 4), (entry.points, 8), (entry.vases, 7), (Int(entry.seed), 12)]
-    card.add("\n" + columns.map(((number, width)) => "{number}".pad_start(width)).join(""))
-    if game.record == :ranked(place) { card.add("  < this run") }
-  }
-
-  card
-}
-
-table remark(percent: Int) -> Str {
-  100     => "Not a scratch. What accident?"
-  80..=99 => "Turn that side to the wall."
-  50..=79 => "It would do for dried flowers."
-  else    => "It is now mostly air."
 }
 
 fn heading(game: Game) -> Text {
