@@ -94,6 +94,8 @@ fn new_round(seed: u32, index: LevelIndex, night: Night = 1) -> Round {
   Round.new(levels[index].on_night(night), edit rng)
 }
 
+pub fn Game.has_vase_in_play(self) -> Bool { @phase is not :title | :briefing | :tally }
+
 pub fn Game.is_moving(self) -> Bool { @phase is :opening_film(_) | :rewinding | :closing_film(_) }
 
 pub fn Game.tick(edit self) {

@@ -1,8 +1,9 @@
 // The rows of text above and below the room.
 import extra/tui { Frame, Style }
+import ./breaks { Piece }
 import ./course
 import ./palette { bad, badge, good, text_style }
-import ./round { Round }
+import ./round { Outcome, Round }
 import ./shape { nearest }
 
 const bright = text_style(0xf0e6d2)
@@ -41,26 +42,28 @@ fn place_on_timeline(round: Round, time: F64, length: Int) -> Int {
 
 // Says what has just happened, or else what to do next.
 pub fn advice(round: Round) -> Text {
-  break_count = round.level.break_count
-  if round.outcomes.last() is some(latest) and latest.age < news_ticks {
-    letter = badge(latest.broken, break_count).0
-    return if latest.lost is none {
-      "Clink! {letter} is mended."
-    } else {
-      "Too late! {letter} leaves a hole."
-    }
+  if round.outcomes.last() is some(latest) and is_news(latest) {
+    if latest.lost is not none { return too_late(round, latest, "leaves a hole") }
+    return "Clink! {letter_of(round, latest.broken)} is mended."
   }
 
   next = round.repair.next_break() else return "Up it goes!"
   if round.is_hurrying() { return "All on course." }
-  "The {badge(next, break_count).0} pieces must meet next."
+  "The {letter_of(round, next)} pieces must meet next."
 }
 
-// Says what the latest miss has cost a run, while that's news. The last one comes just before the
-// rewind ends, so its news goes on for some of the closing film's ticks.
+// Says what the latest miss has cost a run, while that's news, even if a join has followed it.
 pub fn cost_news(round: Round, latest_cost: Int, film_ticks: Size = 0) -> Text? {
   miss = try round.outcomes.last_where(outcome => outcome.lost is not none)
-  if miss.age + film_ticks >= news_ticks { return none }
-  letter = badge(miss.broken, round.level.break_count).0
-  "Too late! {letter} costs {latest_cost.with_noun("life", "lives")}."
+  if not is_news(miss, film_ticks) { return none }
+  too_late(round, miss, "costs {latest_cost.with_noun("life", "lives")}")
 }
+
+// An outcome stops aging when the rewind ends, so the closing film's ticks are added to its age.
+fn is_news(outcome: Outcome, film_ticks: Size = 0) -> Bool { outcome.age + film_ticks < news_ticks }
+
+fn too_late(round: Round, miss: Outcome, consequence: Str) -> Text {
+  "Too late! {letter_of(round, miss.broken)} {consequence}."
+}
+
+fn letter_of(round: Round, broken: Piece) -> Char { badge(broken, round.level.break_count).0 }

@@ -22,16 +22,17 @@ pub fn largest_scale(columns: Size, rows: Size) -> Size? {
 pub fn draw(game: Game, scale: Size, has_color: Bool = true) -> Frame {
   var frame = Frame.new((room.width * scale, room_rows * scale + text_rows))
   hud.put_line(edit frame, 0, heading(game), time_sign(game))
-  if game.phase is :title | :briefing | :tally {
-    hud.put_line(edit frame, 1, "", "")
-  } else {
+  if game.has_vase_in_play() {
     hud.put_timeline(edit frame, 1, game.round, shown_time(game))
+  } else {
+    hud.put_line(edit frame, 1, "", "")
   }
 
   var picture = picture_of(game)
   if not has_color { picture.remove_color() }
   frame.put_frame(0, 2, picture.to_frame(scale))
-  hud.put_line(edit frame, frame.rows - 1, caption(game), keys(game))
+  hints = key_hints(game.phase, retry_cost(game))
+  hud.put_line(edit frame, frame.rows - 1, caption(game), hints)
   frame
 }
 
@@ -72,7 +73,7 @@ fn add_card(edit picture: Picture, card: Card, text: Str) {
 }
 
 fn heading(game: Game) -> Text {
-  if game.phase is :title | :briefing | :tally { return "Unbreak the Vase" }
+  if not game.has_vase_in_play() { return "Unbreak the Vase" }
   vase = "Vase {game.level_index + 1} of {levels.size}: {game.round.level.vase.title}"
   run = game.run else return vase
   "Night {game.night}  {vase}  Lives {run.lives}  Points {run.points()}"
@@ -103,29 +104,28 @@ fn cost_news(game: Game, film_ticks: Size) -> Text? {
   hud.cost_news(game.round, run.latest_cost, film_ticks)
 }
 
-fn keys(game: Game) -> Str {
-  if game.run is none { return usual_keys(game.phase) }
-  keys_in_run(game.phase, game.can_retry())
+type RetryCost = unavailable | free | one_life
+
+fn retry_cost(game: Game) -> RetryCost {
+  if not game.can_retry() { :unavailable } else if game.run is none { :free } else { :one_life }
 }
 
-table keys_in_run(phase: Phase, can_retry: Bool) -> Str {
-  :rewinding       | true  => "←→↑ move  Space pat  p pause  r retry  q quit"
-  :paused          | true  => "p go on  r retry for a life  q quit"
-  :paused          | false => "p go on  q quit"
-  :closing_film(_) | true  => "Enter skip  r retry for a life  q quit"
-  :score           | true  => "Enter go on  r retry for a life  q quit"
-  :score           | false => "Enter go on  q quit"
-  _                | _     => usual_keys(phase)
-}
-
-table usual_keys(phase: Phase) -> Str {
-  :title                               => "Enter start  q quit"
-  :briefing                            => "Enter begin  q quit"
-  :opening_film(_) or :closing_film(_) => "Enter skip  q quit"
-  :ready or :rewinding                 => "←→ dart  ↑ leap  Space pat  p pause  q quit"
-  :paused                              => "p go on  r retry  q quit"
-  :score                               => "Enter go on  r retry  q quit"
-  :tally                               => "Enter new game  q quit"
+// A paid retry is offered wherever it works, and a free one only in a pause or on the score card.
+table key_hints(phase: Phase, retry: RetryCost) -> Str {
+  :title               | _            => "Enter start  q quit"
+  :briefing            | _            => "Enter begin  q quit"
+  :opening_film(_)     | _            => "Enter skip  q quit"
+  :rewinding           | :one_life    => "←→↑ move  Space pat  p pause  r retry  q quit"
+  :ready or :rewinding | _            => "←→ dart  ↑ leap  Space pat  p pause  q quit"
+  :paused              | :one_life    => "p go on  r retry for a life  q quit"
+  :paused              | :free        => "p go on  r retry  q quit"
+  :paused              | :unavailable => "p go on  q quit"
+  :closing_film(_)     | :one_life    => "Enter skip  r retry for a life  q quit"
+  :closing_film(_)     | _            => "Enter skip  q quit"
+  :score               | :one_life    => "Enter go on  r retry for a life  q quit"
+  :score               | :free        => "Enter go on  r retry  q quit"
+  :score               | :unavailable => "Enter go on  q quit"
+  :tally               | _            => "Enter new game  q quit"
 }
 
 expect largest_scale(80, 24) == 1 and largest_scale(160, 44) == 1 and largest_scale(160, 45) == 2
