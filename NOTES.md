@@ -45,7 +45,7 @@ These are the ones that neither SPEC.md nor README.md gives.
 - A capital does just what its small letter does, on every screen.
 
 ### The screen
-- The top line says READY before the first move, and PAUSED only in a pause.
+- The top line says READY before the first move of each try, and PAUSED only in a pause.
 - The title shows the seed, and the best score in the file if there is one. The ordinary game's last screen
   shows the seed too.
 - A card explains the marks and the pat in mid-leap, before the first vase of night 1 only. It covers no
